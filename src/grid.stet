@@ -25,3 +25,74 @@ pub fn Rect.depth(self) -> Int { @bottom - @top }
 pub type Side = top | bottom
 
 pub data Door { side: Side, left: Edge }
+
+pub fn Rect.contains(self, inner: Rect) -> Bool {
+  @left <= inner.left and inner.right <= @right and @top <= inner.top and inner.bottom <= @bottom
+}
+
+pub fn Rect.overlaps(self, other: Rect) -> Bool {
+  // To overlap is to share a cell.
+  claim result
+    == (max(@left, other.left) < min(@right, other.right)
+      and max(@top, other.top) < min(@bottom, other.bottom))
+
+  @left < other.right and other.left < @right and @top < other.bottom and other.top < @bottom
+}
+
+pub type Direction = left | right | up | down
+
+pub fn Direction.is_lengthwise(self) -> Bool { self is :left | :right }
+
+// How far the leading edge has gone in that direction. With `back`, this lets one rule serve all
+// four directions.
+pub fn Rect.front(self, direction: Direction) -> Int {
+  match direction {
+    :left => -@left
+    :right => @right
+    :up => -@top
+    :down => @bottom
+  }
+}
+
+// How far the trailing edge has gone in that direction.
+pub fn Rect.back(self, direction: Direction) -> Int {
+  match direction {
+    :left => -@right
+    :right => @left
+    :up => -@bottom
+    :down => @top
+  }
+}
+
+// Whether one step in that direction would run into `ahead`.
+pub fn Rect.leans_on(self, ahead: Rect, direction: Direction) -> Bool {
+  is_in_line = if direction.is_lengthwise() {
+    @top < ahead.bottom and ahead.top < @bottom
+  } else {
+    @left < ahead.right and ahead.left < @right
+  }
+
+  is_in_line and @front(direction) == ahead.back(direction)
+}
+
+// Moves the leading edge one cell in that direction.
+pub fn Rect.stretched(self, direction: Direction) -> Rect {
+  match direction {
+    :left => Rect { ..self, left: @left - 1 }
+    :right => Rect { ..self, right: @right + 1 }
+    :up => Rect { ..self, top: @top - 1 }
+    :down => Rect { ..self, bottom: @bottom + 1 }
+  }
+}
+
+// Moves the trailing edge one cell in that direction.
+pub fn Rect.squeezed(self, direction: Direction) -> Rect {
+  match direction {
+    :left => Rect { ..self, right: @right - 1 }
+    :right => Rect { ..self, left: @left + 1 }
+    :up => Rect { ..self, bottom: @bottom - 1 }
+    :down => Rect { ..self, top: @top + 1 }
+  }
+}
+
+pub fn Rect.slid(self, direction: Direction) -> Rect { @stretched(direction).squeezed(direction) }

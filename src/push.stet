@@ -1,0 +1,101 @@
+// How a push travels through a crowd.
+//
+// A rider who is pushed slides one cell if everyone they lean on can yield, and passes the push on
+// to them. A rider who can't slide yields by squeezing, if their coat has any give left, and the
+// push ends there.
+import ./grid { Direction, Rect }
+import ./rider { Rider, are_apart, has_stated_size }
+
+// A push of one cell on `first`, who is one of `riders`.
+pub data Push { riders: [Rider], floor: Rect, first: Rider, direction: Direction }
+
+// Returns where everyone stands after the push, or none if the chain can't yield.
+pub fn Push.outcome(self) -> List<Rider>? {
+  claim (result is not none) == (slides(self, @first) or @first.has_give(@direction))
+  claim if result is some(after) {
+    after.size == @riders.size
+      and every i in 0..after.size { is_outcome(self, @riders[i], after[i]) }
+  }
+
+  // Nobody is pushed onto someone else, or crushed.
+  claim if result is some(after) and are_apart(@riders) { are_apart(after) }
+  claim if result is some(after) and every rider in @riders { has_stated_size(rider) } {
+    every rider in after { has_stated_size(rider) }
+  }
+
+  if not @can_slide(@first) and not @first.has_give(@direction) { return none }
+  @riders.map(rider => @moved(rider))
+}
+
+fn Push.moved(self, rider: Rider) -> Rider {
+  if not @reaches(rider) { return rider }
+  place = if @can_slide(rider) {
+    rider.place.slid(@direction)
+  } else {
+    rider.place.squeezed(@direction)
+  }
+
+  Rider { ..rider, place }
+}
+
+fn Push.can_slide(self, rider: Rider) -> Bool {
+  claim result == slides(self, rider)
+
+  if rider.place.front(@direction) >= @floor.front(@direction) { return false }
+  for ahead in @riders {
+    if rider.place.leans_on(ahead.place, @direction) {
+      if not ahead.has_give(@direction) and not @can_slide(ahead) { return false }
+    }
+  }
+
+  true
+}
+
+fn Push.reaches(self, rider: Rider) -> Bool {
+  claim result == is_in_chain(self, rider)
+
+  if rider == @first { return true }
+  for behind in @riders {
+    if behind.place.leans_on(rider.place, @direction) {
+      if @reaches(behind) and @can_slide(behind) { return true }
+    }
+  }
+
+  false
+}
+
+spec fn slides(push: Push, rider: Rider) -> Bool {
+  decreases 16 - rider.place.back(push.direction)
+
+  rider.place.front(push.direction) < push.floor.front(push.direction)
+    and every ahead in push.riders {
+      if rider.place.leans_on(ahead.place, push.direction) {
+        ahead.has_give(push.direction) or slides(push, ahead)
+      }
+    }
+}
+
+spec fn is_in_chain(push: Push, rider: Rider) -> Bool {
+  decreases 16 + rider.place.back(push.direction)
+
+  rider == push.first or any behind in push.riders {
+    behind.place.leans_on(rider.place, push.direction)
+      and is_in_chain(push, behind)
+      and slides(push, behind)
+  }
+}
+
+// Everyone in the chain gives up one cell, and nobody else is disturbed.
+spec fn is_outcome(push: Push, before: Rider, after: Rider) -> Bool {
+  if not is_in_chain(push, before) { return after == before }
+  direction = push.direction
+  gain = if slides(push, before) { 1 } else { 0 }
+  after.passenger == before.passenger
+    and after.place.back(direction) == before.place.back(direction) + 1
+    and after.place.front(direction) == before.place.front(direction) + gain
+    and if direction.is_lengthwise() {
+      after.place.top == before.place.top and after.place.bottom == before.place.bottom
+    } else {
+      after.place.left == before.place.left and after.place.right == before.place.right
+    }
+}

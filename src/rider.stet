@@ -1,0 +1,49 @@
+// The people who ride, and their stated sizes.
+import ./grid { Direction, Rect }
+
+type Span = Int where 1 <= it <= 2
+
+// Width is along the car, and depth is across it. Nobody ever turns.
+pub table Kind | width: Span | depth: Span | min_width: Span | min_depth: Span {
+  commuter     | 1           | 1           | 1               | 1
+  puffer       | 2           | 2           | 1               | 1
+  parka        | 2           | 2           | 2               | 1
+  suitcase     | 2           | 1           | 2               | 1
+  cello        | 1           | 2           | 1               | 2
+  trunk        | 2           | 2           | 2               | 2
+}
+
+// `stop` is a station's position on the line.
+pub data Passenger { kind: Kind, stop: Size }
+
+// A passenger who has a place on the floor.
+pub data Rider { passenger: Passenger, place: Rect }
+
+// Whether the rider could be squeezed by another cell in that direction.
+pub fn Rider.has_give(self, direction: Direction) -> Bool {
+  if direction.is_lengthwise() {
+    @place.width() > @passenger.kind.min_width
+  } else {
+    @place.depth() > @passenger.kind.min_depth
+  }
+}
+
+pub spec fn has_stated_size(rider: Rider) -> Bool {
+  kind = rider.passenger.kind
+  kind.min_width <= rider.place.right - rider.place.left <= kind.width
+    and kind.min_depth <= rider.place.bottom - rider.place.top <= kind.depth
+}
+
+pub spec fn are_apart(riders: [Rider]) -> Bool {
+  every i in 0..riders.size {
+    every j in 0..riders.size { i == j or not riders[i].place.overlaps(riders[j].place) }
+  }
+}
+
+// Luggage has just one size.
+claim every rider: Rider {
+  if rider.passenger.kind is :suitcase | :cello | :trunk and has_stated_size(rider) {
+    rider.place.width() == rider.passenger.kind.width
+      and rider.place.depth() == rider.passenger.kind.depth
+  }
+}
