@@ -26,6 +26,12 @@ pub type Side = top | bottom
 
 pub data Door { side: Side, left: Edge }
 
+// Whether `place` is against the door's wall, and within the width of the door.
+pub fn Door.admits(self, place: Rect) -> Bool {
+  is_at_wall = if @side is :top { place.top == 0 } else { place.bottom == car_depth }
+  is_at_wall and @left <= place.left and place.right <= @left + door_width
+}
+
 pub fn Rect.contains(self, inner: Rect) -> Bool {
   @left <= inner.left and inner.right <= @right and @top <= inner.top and inner.bottom <= @bottom
 }

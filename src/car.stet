@@ -1,0 +1,116 @@
+// A car full of riders, and what an attendant can do to it from the platform.
+import ./grid { CarLength, Direction, Door, Rect, Side, car_depth, door_width }
+import ./push { Push }
+import ./rider { Passenger, Rider, are_apart, has_stated_size }
+
+pub type Car {
+  pub readonly length: CarLength,
+  pub readonly open_doors: List<Door>,
+  pub readonly riders: List<Rider> = [],
+}
+  claim is_legal(@riders, grid.floor_of(@length))
+
+// Nobody stands on anybody else or in a wall, and everyone has a size that their kind allows.
+spec fn is_legal(riders: [Rider], floor: Rect) -> Bool {
+  are_apart(riders)
+    and every rider in riders { floor.contains(rider.place) and has_stated_size(rider) }
+}
+
+pub fn Car.new(length: CarLength, open_doors: [Door]) -> Car { Car { length, open_doors } }
+
+pub fn Car.floor(self) -> Rect { grid.floor_of(@length) }
+
+// Where the attendant stands: outside that wall, facing that column.
+pub data Spot { side: Side, column: Int }
+
+// Left and right are as they're seen on the screen, at either wall.
+pub type Aim = left | straight | right
+
+pub type Refusal = out_of_reach | nobody_there | jammed
+
+table direction_of(aim: Aim, side: Side) -> Direction {
+  :left     | _       => :left
+  :right    | _       => :right
+  :straight | :top    => :down
+  :straight | :bottom => :up
+}
+
+// Whether an open door spans `width` columns, starting at the spot.
+pub fn Car.is_doorway(self, spot: Spot, width: Size) -> Bool {
+  0 <= spot.column <= @length - width and @open_doors.any(door => {
+    door.side == spot.side and door.left <= spot.column <= door.left + door_width - width
+  })
+}
+
+// Pushes the passenger straight in through the door, and then one cell to the side if the aim says
+// so. If any of that can't be done, none of it is.
+pub fn Car.board(edit self, passenger: Passenger, spot: Spot, aim: Aim) {
+  claim if fails { self == old self }
+  claim if succeeds { (old self).is_doorway(spot, passenger.kind.width) }
+  claim if succeeds { @riders.size == old @riders.size + 1 }
+  claim if succeeds { @riders[@riders.size - 1].passenger == passenger }
+  claim keeps_passengers(old @riders, @riders)
+
+  kind = passenger.kind
+  if not @is_doorway(spot, kind.width) { fail Refusal.out_of_reach }
+
+  top = if spot.side is :top { -kind.depth } else { car_depth }
+  place = Rect { left: spot.column, top, right: spot.column + kind.width, bottom: top + kind.depth }
+  newcomer = @riders.size
+  var crowd = @riders + [Rider { passenger, place }]
+  inward = direction_of(:straight, spot.side)
+  for steps in 0..kind.depth {
+    invariant crowd.size == newcomer + 1 and keeps_passengers(@riders, crowd)
+    invariant are_apart(crowd) and every rider in crowd { has_stated_size(rider) }
+    invariant every i in 0..newcomer { @floor().contains(crowd[i].place) }
+    invariant is_entering(crowd[newcomer], passenger, place, inward, steps, @floor())
+
+    crowd = pushed(crowd, @floor(), newcomer, inward)
+  }
+
+  if aim is not :straight {
+    crowd = pushed(crowd, @floor(), newcomer, direction_of(aim, spot.side))
+  }
+
+  @riders = crowd
+}
+
+// Pushes whoever stands in the doorway at that spot by one cell.
+pub fn Car.nudge(edit self, spot: Spot, aim: Aim) {
+  claim if fails { self == old self }
+  claim if succeeds { (old self).is_doorway(spot, 1) }
+  claim @riders.size == old @riders.size and keeps_passengers(old @riders, @riders)
+
+  if not @is_doorway(spot, 1) { fail Refusal.out_of_reach }
+
+  top = if spot.side is :top { 0 } else { car_depth - 1 }
+  doorway = Rect { left: spot.column, top, right: spot.column + 1, bottom: top + 1 }
+  first = @riders.find_where(rider => rider.place.contains(doorway)) else fail Refusal.nobody_there
+  @riders = pushed(@riders, @floor(), first, direction_of(aim, spot.side))
+}
+
+fn pushed(riders: [Rider], floor: Rect, first: Size, direction: Direction) -> List<Rider> {
+  Push { riders, floor, first: riders[first], direction }.outcome() else fail Refusal.jammed
+}
+
+// Everyone who was aboard still is, with the same stop.
+pub spec fn keeps_passengers(before: [Rider], after: [Rider]) -> Bool {
+  before.size <= after.size
+    and every i in 0..before.size { after[i].passenger == before[i].passenger }
+}
+
+// The rider began at `start`, has taken that many steps inward, and hasn't passed the far wall.
+spec fn is_entering(
+  rider: Rider,
+  passenger: Passenger,
+  start: Rect,
+  inward: Direction,
+  steps: Int,
+  floor: Rect,
+) -> Bool {
+  rider.passenger == passenger
+    and rider.place.left == start.left
+    and rider.place.right == start.right
+    and rider.place.back(inward) == start.back(inward) + steps
+    and rider.place.front(inward) <= floor.front(inward)
+}
