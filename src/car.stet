@@ -1,7 +1,8 @@
 // A car full of riders, and what an attendant can do to it from the platform.
 import ./grid { CarLength, Direction, Door, Rect, Side, car_depth, door_width }
 import ./push { Push }
-import ./rider { Passenger, Rider, are_apart, has_stated_size }
+import ./rider { Passenger, Rider, are_apart, has_stated_size, is_legal }
+import ./spring { is_settled, spring_back }
 
 pub type Car {
   pub readonly length: CarLength,
@@ -9,12 +10,7 @@ pub type Car {
   pub readonly riders: List<Rider> = [],
 }
   claim is_legal(@riders, grid.floor_of(@length))
-
-// Nobody stands on anybody else or in a wall, and everyone has a size that their kind allows.
-spec fn is_legal(riders: [Rider], floor: Rect) -> Bool {
-  are_apart(riders)
-    and every rider in riders { floor.contains(rider.place) and has_stated_size(rider) }
-}
+  claim is_settled(@riders, grid.floor_of(@length))
 
 pub fn Car.new(length: CarLength, open_doors: [Door]) -> Car { Car { length, open_doors } }
 
@@ -26,7 +22,7 @@ pub data Spot { side: Side, column: Int }
 // Left and right are as they're seen on the screen, at either wall.
 pub type Aim = left | straight | right
 
-pub type Refusal = out_of_reach | nobody_there | jammed
+pub type Refusal = out_of_reach | nobody_there | jammed | springs_back
 
 table direction_of(aim: Aim, side: Side) -> Direction {
   :left     | _       => :left
@@ -72,7 +68,7 @@ pub fn Car.board(edit self, passenger: Passenger, spot: Spot, aim: Aim) {
     crowd = pushed(crowd, @floor(), newcomer, direction_of(aim, spot.side))
   }
 
-  @riders = crowd
+  @riders = spring_back(crowd, @floor())
 }
 
 // Pushes whoever stands in the doorway at that spot by one cell.
@@ -86,7 +82,9 @@ pub fn Car.nudge(edit self, spot: Spot, aim: Aim) {
   top = if spot.side is :top { 0 } else { car_depth - 1 }
   doorway = Rect { left: spot.column, top, right: spot.column + 1, bottom: top + 1 }
   first = @riders.find_where(rider => rider.place.contains(doorway)) else fail Refusal.nobody_there
-  @riders = pushed(@riders, @floor(), first, direction_of(aim, spot.side))
+  crowd = spring_back(pushed(@riders, @floor(), first, direction_of(aim, spot.side)), @floor())
+  if crowd == @riders { fail Refusal.springs_back }
+  @riders = crowd
 }
 
 fn pushed(riders: [Rider], floor: Rect, first: Size, direction: Direction) -> List<Rider> {

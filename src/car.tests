@@ -71,3 +71,11 @@ test "a nudge reaches only someone who stands in the doorway" {
 test "nobody is pushed out through the door on the far side" {
   expect after_nudge(".a.. .b.. .c.. .d..", below(1), :straight) fails :jammed
 }
+
+test "a coat springs back when its neighbor is nudged away" {
+  expect after_nudge(".... .... P... Pa..", below(1), :right) == ".... .... PP.. PPa."
+}
+
+test "a nudge that only dents a coat is refused" {
+  expect after_nudge(".... .... PP.. PP..", below(1), :left) fails :springs_back
+}

@@ -28,6 +28,15 @@ pub fn Rider.has_give(self, direction: Direction) -> Bool {
   }
 }
 
+// Whether the rider is below full size in that direction.
+pub fn Rider.is_squeezed(self, direction: Direction) -> Bool {
+  if direction.is_lengthwise() {
+    @place.width() < @passenger.kind.width
+  } else {
+    @place.depth() < @passenger.kind.depth
+  }
+}
+
 pub spec fn has_stated_size(rider: Rider) -> Bool {
   kind = rider.passenger.kind
   kind.min_width <= rider.place.right - rider.place.left <= kind.width
@@ -38,6 +47,12 @@ pub spec fn are_apart(riders: [Rider]) -> Bool {
   every i in 0..riders.size {
     every j in 0..riders.size { i == j or not riders[i].place.overlaps(riders[j].place) }
   }
+}
+
+// Nobody stands on anybody else or in a wall, and everyone has a size that their kind allows.
+pub spec fn is_legal(riders: [Rider], floor: Rect) -> Bool {
+  are_apart(riders)
+    and every rider in riders { floor.contains(rider.place) and has_stated_size(rider) }
 }
 
 // Luggage has just one size.
