@@ -1,8 +1,9 @@
 // A car full of riders, and what an attendant can do to it from the platform.
+import ./alight { Alighting, Halt, is_alighting }
 import ./grid { CarLength, Direction, Door, Rect, Side, car_depth, door_width }
 import ./push { Push }
 import ./rider { Passenger, Rider, are_apart, has_stated_size, is_legal }
-import ./spring { is_settled, spring_back }
+import ./spring { has_only_grown, is_settled, spring_back }
 
 pub type Car {
   pub readonly length: CarLength,
@@ -85,6 +86,18 @@ pub fn Car.nudge(edit self, spot: Spot, aim: Aim) {
   crowd = spring_back(pushed(@riders, @floor(), first, direction_of(aim, spot.side)), @floor())
   if crowd == @riders { fail Refusal.springs_back }
   @riders = crowd
+}
+
+// Opens those doors at a station, and lets people off. Coats spring back once the last has left.
+pub fn Car.arrive(edit self, station: Size, open_doors: [Door]) -> Alighting {
+  claim is_alighting(Halt { station, length: @length, open_doors }, old @riders, result)
+  claim has_only_grown(result.stayers, @riders)
+  claim @open_doors == open_doors and @length == old @length
+
+  alighting = Halt { station, length: @length, open_doors }.let_off(@riders)
+  @riders = spring_back(alighting.stayers, @floor())
+  @open_doors = open_doors
+  alighting
 }
 
 fn pushed(riders: [Rider], floor: Rect, first: Size, direction: Direction) -> List<Rider> {

@@ -79,3 +79,43 @@ test "a coat springs back when its neighbor is nudged away" {
 test "a nudge that only dents a coat is refused" {
   expect after_nudge(".... .... PP.. PP..", below(1), :left) fails :springs_back
 }
+
+// Returns the letters of those who get off by the bottom door at station 1, in the order that they
+// leave. Those in `staying` are going to station 2.
+fn leavers(rows: Str, staying: Str) -> Text {
+  var crowd = sketch.read(rows)
+  for letter in staying.bytes { crowd.riders[crowd.index_of(letter)].passenger.stop = 2 }
+  var car = car_of(crowd)
+  exits = car.arrive(1, [bottom_door]).exits
+  letters = exits.map(exit => {
+    crowd.letters[crowd.riders.find(exit.crowd[exit.index]) else panic("a stranger got off")]
+  })
+
+  letters.utf8_lossy()
+}
+
+test "a rider gets off after those ahead have left" {
+  expect leavers(".a.. ebf. gch. idj.", staying: "efghij") == "dcba"
+}
+
+test "someone who is staying blocks those behind them" {
+  expect leavers("kal. ebf. gch. idj.", staying: "cefghijkl") == "d"
+}
+
+test "luggage can jam a door even when everyone is leaving" {
+  expect leavers("abcd efgh ijkl SSZZ", staying: "") == ""
+}
+
+test "a rider who was carried too far gets off at a later station" {
+  var car = car_of(sketch.read(".... .... .... .a.."))
+  expect car.arrive(1, []).exits.is_empty()
+  expect car.arrive(2, [top_door]).exits.size == 1 and car.riders.is_empty()
+}
+
+test "a coat springs back only after everyone has walked past it" {
+  var crowd = sketch.read(".... hb.. Pacd e.fg")
+  for letter in "Pcdefgh".bytes { crowd.riders[crowd.index_of(letter)].passenger.stop = 2 }
+  var car = car_of(crowd)
+  expect car.arrive(1, [bottom_door]).exits.size == 2
+  expect car.riders[1].place == Rect { left: 0, top: 2, right: 2, bottom: 3 }
+}

@@ -102,3 +102,8 @@ pub fn Rect.squeezed(self, direction: Direction) -> Rect {
 }
 
 pub fn Rect.slid(self, direction: Direction) -> Rect { @stretched(direction).squeezed(direction) }
+
+// Whether the two top left corners are one cell apart, and not diagonally.
+pub fn Rect.is_one_step_from(self, other: Rect) -> Bool {
+  (@left - other.left).abs() + (@top - other.top).abs() == 1
+}
