@@ -3,14 +3,17 @@ import ./grid { Direction, Rect }
 
 type Span = Int where 1 <= it <= 2
 
+// Ten points for each cell that the rider can't do without.
+type Fare = Int where 10 <= it <= 40
+
 // Width is along the car, and depth is across it. Nobody ever turns.
-pub table Kind | width: Span | depth: Span | min_width: Span | min_depth: Span {
-  commuter     | 1           | 1           | 1               | 1
-  puffer       | 2           | 2           | 1               | 1
-  parka        | 2           | 2           | 2               | 1
-  suitcase     | 2           | 1           | 2               | 1
-  cello        | 1           | 2           | 1               | 2
-  trunk        | 2           | 2           | 2               | 2
+pub table Kind | width: Span | depth: Span | min_width: Span | min_depth: Span | fare: Fare {
+  commuter     | 1           | 1           | 1               | 1               | 10
+  puffer       | 2           | 2           | 1               | 1               | 10
+  parka        | 2           | 2           | 2               | 1               | 20
+  suitcase     | 2           | 1           | 2               | 1               | 20
+  cello        | 1           | 2           | 1               | 2               | 20
+  trunk        | 2           | 2           | 2               | 2               | 40
 }
 
 // `stop` is a station's position on the line.

@@ -1,0 +1,18 @@
+// A subway line: its car, its stations, and who waits at each.
+import ./grid { CarLength, Door, Side }
+import ./rider { Passenger }
+
+// The doors open on `sides`, and the attendant has time for `pushes` before they close.
+pub data Station { name: Text, sides: List<Side>, pushes: Size = 0, waiting: List<Passenger> = [] }
+
+pub data Line { name: Text, length: CarLength, doors: List<Door>, stations: List<Station> }
+  where stations.size >= 2
+
+pub fn Line.open_doors(self, station: Size) -> List<Door> {
+  @doors.filter(door => @stations[station].sides.has(door.side))
+}
+
+// The score for carrying everyone, with no stop missed.
+pub fn Line.full_score(self) -> Int {
+  @stations.sum(station => station.waiting.sum(passenger => passenger.kind.fare))
+}
