@@ -39,6 +39,19 @@ pub fn Car.is_doorway(self, spot: Spot, width: Size) -> Bool {
   })
 }
 
+// Every spot where something that wide fits through an open door, the top wall's first.
+pub fn Car.spots(self, width: Size) -> List<Spot> {
+  var spots = List<Spot>()
+  for side in Side.all {
+    for column in 0..@length {
+      spot = Spot { side, column }
+      if @is_doorway(spot, width) { spots.push(spot) }
+    }
+  }
+
+  spots
+}
+
 // Pushes the passenger straight in through the door, and then one cell to the side if the aim says
 // so. If any of that can't be done, none of it is.
 pub fn Car.board(edit self, passenger: Passenger, spot: Spot, aim: Aim) {

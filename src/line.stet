@@ -5,8 +5,13 @@ import ./rider { Passenger }
 // The doors open on `sides`, and the attendant has time for `pushes` before they close.
 pub data Station { name: Text, sides: List<Side>, pushes: Size = 0, waiting: List<Passenger> = [] }
 
-pub data Line { name: Text, length: CarLength, doors: List<Door>, stations: List<Station> }
-  where stations.size >= 2
+pub data Line {
+  name: Text,
+  blurb: Text,
+  length: CarLength,
+  doors: List<Door>,
+  stations: List<Station>,
+} where stations.size >= 2
 
 pub fn Line.open_doors(self, station: Size) -> List<Door> {
   @doors.filter(door => @stations[station].sides.has(door.side))

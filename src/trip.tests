@@ -11,7 +11,13 @@ fn shuttle(waiting: [Passenger], pushes: Size) -> Trip {
     Station { name: "D", sides: [:bottom] },
   ]
 
-  Trip.new(Line { name: "Shuttle", length: 2, doors: [Door { side: :bottom, left: 0 }], stations })
+  Trip.new(Line {
+    name: "Shuttle",
+    blurb: "",
+    length: 2,
+    doors: [Door { side: :bottom, left: 0 }],
+    stations,
+  })
 }
 
 const early = Passenger { kind: :commuter, stop: 1 }

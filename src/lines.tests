@@ -1,0 +1,94 @@
+import random
+import ./car { Aim }
+import ./solutions { perfect_runs }
+import ./trip { Trip }
+
+// Makes a push that's given as in `perfect_runs`, but with the spot counted from 0.
+fn make_push(edit run: Trip, who: Size, spot: Size, aim: Aim) {
+  spots = run.car.spots(if who == 0 { 1 } else { run.waiting[who - 1].kind.width })
+  chosen = spots[spot % spots.size]
+  if who == 0 { run.nudge(chosen, aim) } else { run.board(who - 1, chosen, aim) }
+}
+
+test "every line can be run with everyone carried and no stop missed" {
+  index = each(0..all.size)
+  var run = Trip.new(all[index])
+  for word in perfect_runs[index].words() {
+    if word == "/" {
+      _ = run.depart()
+    } else {
+      aim: Aim = match word[2] {
+        'a' => :left
+        'd' => :right
+        else => :straight
+      }
+
+      make_push(edit run, Int(word[0] - '0'), Int(word[1] - '1'), aim)
+    }
+  }
+
+  expect run.is_over() and run.car.riders.is_empty()
+  expect run.score() == all[index].full_score()
+}
+
+test "stations have their letters, stops lie ahead, and doors are in the walls" {
+  route = all[each(0..all.size)]
+  for index, halt in route.stations {
+    expect Int(halt.name[0]) == Int('A') + index
+    expect halt.waiting.all(passenger => index < passenger.stop < route.stations.size)
+    expect not route.open_doors(index).is_empty()
+  }
+
+  expect route.doors.all(door => 0 <= door.left <= route.length - grid.door_width)
+}
+
+// Checks the floor cell by cell, without the rules' own geometry.
+fn is_floor_sound(run: Trip) -> Bool {
+  var taken = Set<(Int, Int)>()
+  for standing in run.car.riders {
+    for column in standing.place.left..standing.place.right {
+      for row in standing.place.top..standing.place.bottom {
+        if taken.has((column, row)) { return false }
+        if not (0 <= column < run.line.length and 0 <= row < 4) { return false }
+        taken.add((column, row))
+      }
+    }
+  }
+
+  true
+}
+
+test "careless play keeps the floor sound, and accounts for every rider and point" (seed: u16) {
+  var rng = random.new(seed)
+  var run = Trip.new(all[rng.below(all.size)]), expected_score = 0, aboard = 0
+  while not run.is_over() {
+    for _ in 0..30 {
+      who = rng.below(run.waiting.size + 1)
+      before = run
+      make_push(edit run, who, rng.below(8), Aim.all[rng.below(3)]) catch _ {
+        expect run == before
+        continue
+      }
+
+      expect is_floor_sound(run)
+      if who > 0 {
+        aboard += 1
+        expected_score += before.waiting[who - 1].kind.fare
+      }
+    }
+
+    foreseen = run.stuck_next()
+    aboard -= run.depart().exits.size
+    expect run.car.riders.size == aboard and is_floor_sound(run)
+
+    overdue = run.car.riders
+      .map(standing => standing.passenger)
+      .filter(passenger => passenger.stop <= run.station)
+    expect foreseen.map(standing => standing.passenger) == overdue
+    for passenger in overdue {
+      if passenger.stop == run.station { expected_score -= 2 * passenger.kind.fare }
+    }
+
+    expect run.score() == expected_score
+  }
+}
