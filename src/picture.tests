@@ -1,3 +1,5 @@
+import ./sketch
+
 fn lines_of(frame: Frame) -> List<Text> { frame.text().lines().map(line => "{line.trim_end()}") }
 
 test "a car shows which of its doors are open" {
@@ -8,4 +10,27 @@ test "a car shows which of its doors are open" {
   expect lines[0] == "╔════╡────┤├────╞═════════╗"
   expect lines[1] == "║  ·    ·    ·    ·    ·  ║"
   expect lines[9] == "╚═════════╡          ╞════╝"
+}
+
+fn drawn(rows: Str, mood: Mood) -> List<Text> {
+  var frame = Frame.new((25, 4))
+  for standing in sketch.read(rows).riders {
+    draw_rider(edit frame, Origin { column: 0, row: 0 }, standing, mood)
+  }
+
+  lines_of(frame)
+}
+
+test "each rider fills their cells, and shows their stop" {
+  expect drawn("aPPTT bPPTT", :calm) == [
+    "╭^_^╮(~~^_^~~~)┏━━^_^━━━┓",
+    "╰ B ╯(~~~~~~~~)┃########┃",
+    "╭^_^╮(~~~~~~~~)┃########┃",
+    "╰ B ╯(~~ B ~~~)┗━━ B ━━━┛",
+  ]
+}
+
+test "a face shows who is squeezed, jostled or stuck, even without color" {
+  expect drawn("aP", :jostled)[0] == "╭O_o╮(>_<)"
+  expect drawn("aP", :stuck)[..2] == ["╭T_T╮(T_T)", "╰!B!╯(!B!)"]
 }
