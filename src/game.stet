@@ -1,0 +1,109 @@
+// A trip as the player works it: who is chosen, where the attendant stands, and what can be undone.
+import ./car { Aim, Refusal, Spot }
+import ./line { Line }
+import ./rider { Passenger, Rider }
+import ./trip { OutOfPushes, Trip }
+
+// What came of the last command.
+pub type Outcome =
+  | nothing
+  | pushed(jostled: List<Rider>)
+  | refused(Refusal)
+  | out_of_pushes
+  | arrived(got_off: Size, missed: Size)
+
+pub type Game {
+  pub readonly trip: Trip,
+  // A position in the queue, or none to nudge with empty hands.
+  pub readonly choice: Size? = none,
+  pub readonly spot: Spot = Spot { side: :bottom, column: 0 },
+  pub readonly outcome: Outcome = :nothing,
+  past: List<Trip> = [],
+}
+
+pub fn Game.new(line: Line) -> Game {
+  var game = Game { trip: Trip.new(line) }
+  game.choose_near(0)
+  game
+}
+
+pub fn Game.chosen(self) -> Passenger? { @trip.waiting[try @choice] }
+
+// How many columns of the doorway the next push takes.
+pub fn Game.reach(self) -> Size {
+  if @chosen() is some(passenger) { passenger.kind.width } else { 1 }
+}
+
+// Ignores a position that nobody is waiting in.
+pub fn Game.choose(edit self, choice: Size?) {
+  if choice is some(who) and who >= @trip.waiting.size { return }
+  @choice = choice
+  @outcome = :nothing
+
+  // The attendant stays as near as they can to where they were.
+  here = @spot
+  nearest = @trip.car.spots(@reach())
+    .min_by(spot => { ((spot.column - here.column).abs(), spot.side != here.side) })
+
+  @spot = nearest else panic("every station opens a door")
+}
+
+// Chooses that position, or else the last one, or empty hands if nobody is waiting.
+fn Game.choose_near(edit self, who: Size) {
+  @choose(if @trip.waiting.is_empty() { none } else { min(who, @trip.waiting.size - 1) })
+}
+
+// Goes around the queue, with empty hands before the first in it.
+pub fn Game.cycle_choice(edit self, step: Int) {
+  number = if @choice is some(who) { who + 1 } else { 0 }
+  next = (number + step).floor_mod(@trip.waiting.size + 1)
+  @choose(if next == 0 { none } else { next - 1 })
+}
+
+// Goes around the open doorways.
+pub fn Game.cycle_spot(edit self, step: Int) {
+  spots = @trip.car.spots(@reach())
+  here = spots.find(@spot) else panic("the attendant is always at a doorway")
+  @spot = spots[(here + step).floor_mod(spots.size)]
+  @outcome = :nothing
+}
+
+pub fn Game.push(edit self, aim: Aim) {
+  if @trip.is_over() { return }
+  before = @trip
+  {
+    if @choice is some(who) { @trip.board(who, @spot, aim) } else { @trip.nudge(@spot, aim) }
+  } catch e {
+    @outcome = match e {
+      Refusal(reason) => :refused(reason)
+      OutOfPushes(_) => :out_of_pushes
+    }
+
+    return
+  }
+
+  if @choice is some(who) { @choose_near(who) }
+  @outcome = :pushed(@trip.car.riders.filter(rider => not before.car.riders.has(rider)))
+  @past.push(before)
+}
+
+pub fn Game.close_doors(edit self) {
+  if @trip.is_over() { return }
+  missed_before = @trip.missed.size
+  @past.push(@trip)
+  exits = @trip.depart().exits
+  @choose_near(0)
+  @outcome = :arrived(exits.size, @trip.missed.size - missed_before)
+}
+
+pub fn Game.undo(edit self) {
+  @trip = @past.pop() else return
+  @choose_near(@choice else 0)
+}
+
+// A restart can be undone too.
+pub fn Game.restart(edit self) {
+  fresh = Trip.new(@trip.line)
+  if @trip != fresh { @past.push(replace(edit @trip, fresh)) }
+  @choose_near(0)
+}

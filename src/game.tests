@@ -1,0 +1,60 @@
+import ./lines
+
+// This line's first platform has commuter, puffer, parka, commuter, puffer and commuter, and its
+// open door is at columns 1 and 2.
+fn first_snow() -> Game { Game.new(lines.all[1]) }
+
+test "the attendant steps over when a wide rider is chosen" {
+  var game = first_snow()
+  game.cycle_spot(1)
+  expect game.spot.column == 2
+  game.choose(1)
+  expect game.spot.column == 1
+}
+
+test "choices and spots wrap around, and a number with nobody at it is ignored" {
+  var game = first_snow()
+  game.cycle_choice(-1)
+  expect game.choice is none
+  game.cycle_choice(-1)
+  game.choose(6)
+  expect game.choice == 5
+  game.cycle_spot(-1)
+  expect game.spot.column == 2
+}
+
+test "after the last rider boards, the attendant's hands are empty" {
+  var game = Game.new(lines.all[0])
+  game.close_doors()
+  game.close_doors()
+  for _ in 0..3 { game.push(:straight) }
+  expect game.trip.waiting.is_empty() and game.choice is none
+}
+
+test "a push reports who moved, and a refusal reports why" {
+  var game = first_snow()
+  game.push(:left)
+  game.choose(2)
+  game.push(:straight)
+  expect game.outcome == :pushed(game.trip.car.riders[1..])
+  game.choose(none)
+  game.push(:left)
+  expect game.outcome == :refused(:jammed)
+}
+
+test "undo takes back a restart, a departure and a push, and skips a refusal" {
+  var game = first_snow()
+  start = game.trip
+  game.push(:left)
+  boarded = game.trip
+  game.choose(none)
+  game.push(:left)
+  game.close_doors()
+  departed = game.trip
+  game.restart()
+  game.restart()
+  for expected in [departed, boarded, start, start] {
+    game.undo()
+    expect game.trip == expected
+  }
+}
