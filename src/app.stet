@@ -1,8 +1,7 @@
 // The state of the interface.
-import ./grid { Door, Rect }
+import ./game { Game }
+import ./lines
 
-pub data App { floor: Rect, doors: List<Door> }
+pub data App { game: Game }
 
-pub fn App.new() -> App {
-  App { floor: grid.floor_of(6), doors: [Door { side: :bottom, left: 2 }] }
-}
+pub fn App.new() -> App { App { game: Game.new(lines.all[0]) } }

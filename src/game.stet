@@ -83,7 +83,14 @@ pub fn Game.push(edit self, aim: Aim) {
   }
 
   if @choice is some(who) { @choose_near(who) }
-  @outcome = :pushed(@trip.car.riders.filter(rider => not before.car.riders.has(rider)))
+
+  // Riders are matched by their order, since one may step into the place of another just like them.
+  var jostled = List<Rider>()
+  for index, rider in @trip.car.riders {
+    if before.car.riders.get(index) != rider { jostled.push(rider) }
+  }
+
+  @outcome = :pushed(jostled)
   @past.push(before)
 }
 

@@ -58,3 +58,10 @@ test "undo takes back a restart, a departure and a push, and skips a refusal" {
     expect game.trip == expected
   }
 }
+
+test "a rider who takes the place of one just like them counts as moved" {
+  var game = Game.new(lines.all[0])
+  game.push(:straight)
+  game.push(:straight)
+  expect game.outcome == :pushed(game.trip.car.riders)
+}

@@ -1,15 +1,58 @@
-// What the screen shows, and what each key does.
+// Which screen is shown, and what each key does.
 import extra/term_ui as ui
+import extra/tui { Frame, Key }
 import ./app { App }
-import ./picture { Origin }
+import ./game { Game }
+import ./game_screen
+import ./page
 
 // This runs again after every key or timer, so it changes the state only inside a handler.
 pub fn show(edit app: App) {
-  ui.label("ROOM FOR ONE MORE RIDER")
-  ui.canvas((edit frame) => {
-    picture.draw_car(edit frame, Origin { column: 2, row: 2 }, app.floor, app.doors, app.doors)
+  ui.intercept_keys(event => {
+    :key(key, mods) = event else return false
+    if mods is :shift and key is :tab { handle_key(edit app, :up) }
+    if mods is :plain { handle_key(edit app, without_caps(key)) }
+    mods is :plain | :shift
   })
 
-  if ui.is_pressed(:char('q'), help: "quit") { ui.quit() }
-  ui.key_help()
+  ui.canvas((edit frame) => draw(edit frame, app))
+}
+
+fn without_caps(key: Key) -> Key {
+  if key is :char(letter) { :char(letter.lower_ascii()) } else { key }
+}
+
+fn handle_key(edit app: App, key: Key) {
+  if key == :char('q') { return ui.quit() }
+  handle_game_key(edit app.game, key)
+}
+
+fn handle_game_key(edit game: Game, key: Key) {
+  match key {
+    :char('0') => game.choose(none)
+    :char(digit) if digit is '1'..='9' => game.choose(Int(digit) - Int('1'))
+    :down | :tab => game.cycle_choice(1)
+    :up => game.cycle_choice(-1)
+    :left => game.cycle_spot(-1)
+    :right => game.cycle_spot(1)
+    :char('a') => game.push(:left)
+    :char('w' | 's' | ' ') => game.push(:straight)
+    :char('d') => game.push(:right)
+    :enter => game.close_doors()
+    :char('u') | :backspace => game.undo()
+    :char('r') => game.restart()
+    else => {}
+  }
+}
+
+fn draw(edit frame: Frame, app: App) {
+  if frame.columns < page.columns or frame.rows < page.rows {
+    frame.put(0, 0, "The game needs {page.columns}×{page.rows}.", page.bold)
+    frame.put(0, 1, "Enlarge the window, or press Q.", page.plain)
+    return
+  }
+
+  var sheet = Frame.new((page.columns, page.rows))
+  game_screen.draw(edit sheet, app.game)
+  frame.put_frame((frame.columns - page.columns) / 2, (frame.rows - page.rows) / 2, sheet)
 }

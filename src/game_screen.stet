@@ -1,0 +1,136 @@
+// Draws a game: the line at the top, the car in the middle, and the platform below it.
+import extra/tui { Frame, Style }
+import ./game { Game }
+import ./grid { Rect, Side, car_depth }
+import ./page
+import ./picture { Mood, Origin, cell_columns, cell_rows }
+import ./rider { Rider }
+import ./trip { Trip }
+import ./wording
+
+const line_row = 1
+const floor_row = 5
+const platform_row = 15
+
+pub fn draw(edit frame: Frame, game: Game) {
+  trip = game.trip
+  frame.put(1, 0, trip.line.name, page.bold)
+  page.put_right(edit frame, 0, "Score {trip.score()} of {trip.line.full_score()}", page.bold)
+  draw_line(edit frame, trip)
+
+  origin = Origin { column: (page.columns - trip.car.length * cell_columns) / 2, row: floor_row }
+  picture.draw_car(edit frame, origin, trip.car.floor(), trip.line.doors, trip.car.open_doors)
+  stuck = trip.stuck_next()
+  for rider in trip.car.riders {
+    picture.draw_rider(edit frame, origin, rider, mood(game, rider, stuck))
+  }
+
+  draw_attendant(edit frame, origin, game)
+  draw_platform(edit frame, game)
+  status = wording.status(game)
+  page.put_centered(edit frame, page.rows - 2, status.text, status.style)
+  page.put_keys(edit frame, [
+    ("1-9", "who"),
+    ("←→", "where"),
+    ("A W D", "push"),
+    ("Enter", "depart"),
+    ("U", "undo"),
+    ("Q", "quit"),
+  ])
+}
+
+fn mood(game: Game, rider: Rider, stuck: [Rider]) -> Mood {
+  if stuck.has(rider) { return :stuck }
+  if game.outcome is :pushed(jostled) and jostled.has(rider) { :jostled } else { :calm }
+}
+
+table side_mark(side: Side) -> Str {
+  :top    => "↑"
+  :bottom => "↓"
+}
+
+// Shows each station with the side that it opens, and under those ahead, where its riders are
+// going.
+fn draw_line(edit frame: Frame, trip: Trip) {
+  var column = 1
+  for index, station in trip.line.stations {
+    if index > 0 {
+      frame.put(column, line_row, "──", page.dim)
+      column += 2
+    }
+
+    name = "{station.name} {station.sides.map(side => side_mark(side)).join("")}"
+    label = if index == trip.station { "[{name}]" } else { " {name} " }
+    style = if index < trip.station { page.dim } else { picture.stop_style(index) }
+    frame.put(column, line_row, label, style)
+    if index == trip.station { frame.put(column + 1, line_row + 1, "▲ here", page.bold) }
+    if index > trip.station {
+      for place, passenger in station.waiting {
+        letter = "{picture.stop_letter(passenger.stop)}"
+        frame.put(column + 1 + place, line_row + 1, letter, picture.stop_style(passenger.stop))
+      }
+    }
+
+    column += label.char_count()
+  }
+}
+
+// Marks the part of the doorway that the next push goes through.
+fn draw_attendant(edit frame: Frame, origin: Origin, game: Game) {
+  (row, arrow) = match game.spot.side {
+    :top => (origin.row - 2, "▼")
+    :bottom => (origin.row + car_depth * cell_rows + 1, "▲")
+  }
+
+  style = if game.chosen() is some(passenger) {
+    picture.stop_style(passenger.stop)
+  } else {
+    Style { reverse: true }
+  }
+
+  arrows = arrow.repeat(game.reach() * cell_columns - 4)
+  frame.put(origin.column + game.spot.column * cell_columns, row, "◀ {arrows} ▶", style)
+}
+
+fn draw_platform(edit frame: Frame, game: Game) {
+  trip = game.trip
+  frame.put(1, platform_row, "Waiting at {trip.line.stations[trip.station].name}", page.bold)
+  pushes = "{trip.pushes_left.with_noun("push", "pushes")} left"
+  page.put_right(
+    edit frame,
+    platform_row,
+    pushes,
+    if trip.pushes_left < trip.waiting.size { page.bad } else { page.bold },
+  )
+
+  frame.put(1, platform_row + 3, `\\ //`, page.plain)
+  frame.put(1, platform_row + 4, "nudge", page.plain)
+  draw_number(edit frame, 1, 1, 0, game.choice is none)
+
+  var column = 2 + cell_columns
+  for who, passenger in trip.waiting {
+    kind = passenger.kind
+    place = Rect { left: 0, top: 2 - kind.depth, right: kind.width, bottom: 2 }
+    picture.draw_rider(
+      edit frame,
+      Origin { column, row: platform_row + 1 },
+      Rider { passenger, place },
+      :calm,
+    )
+    draw_number(edit frame, column, kind.width, who + 1, game.choice == who)
+    column += kind.width * cell_columns + 1
+  }
+
+  page.put_centered(edit frame, page.rows - 3, wording.choice(game), page.plain)
+}
+
+// Puts the key that chooses a rider under them.
+fn draw_number(edit frame: Frame, column: Int, width: Int, number: Int, is_chosen: Bool) {
+  (text, style) = if is_chosen {
+    ("[{number}]", Style { reverse: true, bold: true })
+  } else {
+    (" {number} ", page.dim)
+  }
+
+  frame.put(column + (width * cell_columns - 3) / 2, platform_row + 5, text, style)
+}

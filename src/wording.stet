@@ -1,0 +1,71 @@
+// What the game says to the player.
+import extra/tui { Run }
+import ./car { Refusal }
+import ./game { Game }
+import ./page
+import ./rider { Kind }
+import ./trip { Trip }
+
+pub table title(kind: Kind) -> Str {
+  :commuter => "Commuter"
+  :puffer   => "Puffer coat"
+  :parka    => "Parka"
+  :suitcase => "Suitcase"
+  :cello    => "Cello"
+  :trunk    => "Trunk"
+}
+
+pub fn stated_size(kind: Kind) -> Text {
+  full = "{kind.width}×{kind.depth}"
+  smallest = "{kind.min_width}×{kind.min_depth}"
+  if full == smallest { "{full}, rigid" } else { "{full}, squeezes to {smallest}" }
+}
+
+pub fn choice(game: Game) -> Text {
+  passenger = game.chosen() else return "Empty hands: nudge whoever stands in the doorway."
+  kind = passenger.kind
+  stop = game.trip.line.stations[passenger.stop].name
+  "{title(kind)} for {stop}: {stated_size(kind)}. {kind.fare} points."
+}
+
+table explanation(refusal: Refusal) -> Str {
+  :jammed       => "The crowd can't give that way, so nobody moves."
+  :nobody_there => "Nobody is standing in that part of the doorway."
+  :springs_back => "The coat just springs back."
+  :out_of_reach => "You can only reach an open doorway."
+}
+
+// What just happened, if it needs saying, and otherwise what would happen at the next station.
+pub fn status(game: Game) -> Run {
+  match game.outcome {
+    :refused(refusal) => Run { text: explanation(refusal), style: page.bad }
+    :out_of_pushes => Run {
+      text: "No time for another push. Close the doors, or undo.",
+      style: page.bad,
+    }
+    :arrived(got_off, 0) => Run {
+      text: "{got_off} got off, and nobody missed this stop.",
+      style: page.good,
+    }
+    :arrived(got_off, missed) => Run {
+      text: "{got_off} got off, and {missed} missed this stop!",
+      style: page.bad,
+    }
+    :nothing | :pushed(_) => forecast(game.trip)
+  }
+}
+
+fn forecast(trip: Trip) -> Run {
+  next = trip.line.stations.get(trip.station + 1) else return Run { text: "" }
+  stuck = trip.stuck_next().size
+  if stuck > 0 {
+    text = "{stuck.with_noun("rider", "riders")} would have no way out at {next.name}."
+    return Run { text, style: page.bad }
+  }
+
+  if trip.waiting.is_empty() {
+    Run { text: "All aboard! Press Enter to leave for {next.name}.", style: page.good }
+  } else {
+    Run { text: "Everyone aboard for {next.name} has a way out.", style: page.dim }
+  }
+}
