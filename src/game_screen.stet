@@ -1,7 +1,7 @@
 // Draws a game: the line at the top, the car in the middle, and the platform below it.
 import extra/tui { Frame, Style }
 import ./game { Game }
-import ./grid { Rect, Side, car_depth }
+import ./grid { Side, car_depth }
 import ./page
 import ./picture { Mood, Origin, cell_columns, cell_rows }
 import ./rider { Rider }
@@ -25,6 +25,8 @@ pub fn draw(edit frame: Frame, game: Game) {
     picture.draw_rider(edit frame, origin, rider, mood(game, rider, stuck))
   }
 
+  if trip.is_over() { return draw_result(edit frame, trip) }
+
   draw_attendant(edit frame, origin, game)
   draw_platform(edit frame, game)
   status = wording.status(game)
@@ -35,7 +37,7 @@ pub fn draw(edit frame: Frame, game: Game) {
     ("A W D", "push"),
     ("Enter", "depart"),
     ("U", "undo"),
-    ("Q", "quit"),
+    ("Esc", "lines"),
   ])
 }
 
@@ -110,13 +112,7 @@ fn draw_platform(edit frame: Frame, game: Game) {
   var column = 2 + cell_columns
   for who, passenger in trip.waiting {
     kind = passenger.kind
-    place = Rect { left: 0, top: 2 - kind.depth, right: kind.width, bottom: 2 }
-    picture.draw_rider(
-      edit frame,
-      Origin { column, row: platform_row + 1 },
-      Rider { passenger, place },
-      :calm,
-    )
+    picture.draw_waiting(edit frame, Origin { column, row: platform_row + 1 }, passenger)
     draw_number(edit frame, column, kind.width, who + 1, game.choice == who)
     column += kind.width * cell_columns + 1
   }
@@ -133,4 +129,19 @@ fn draw_number(edit frame: Frame, column: Int, width: Int, number: Int, is_chose
   }
 
   frame.put(column + (width * cell_columns - 3) / 2, platform_row + 5, text, style)
+}
+
+fn draw_result(edit frame: Frame, trip: Trip) {
+  stars = trip.line.stars(trip.score())
+  left_behind = trip.line.stations.sum(station => station.waiting.size) - trip.carried.size
+  tally = "Carried: {trip.carried.size}    Missed stops: {trip.missed.size}    Left on a platform: {left_behind}"
+  page.put_centered(edit frame, platform_row, "End of the line", page.bold)
+  page.put_centered(edit frame, platform_row + 2, wording.stars(stars).trim(), Style {
+    color: :yellow,
+    bold: true,
+  })
+
+  page.put_centered(edit frame, platform_row + 3, wording.verdict(stars), page.bold)
+  page.put_centered(edit frame, platform_row + 5, tally, page.plain)
+  page.put_keys(edit frame, [("Enter", "lines"), ("U", "undo"), ("R", "restart"), ("Q", "quit")])
 }

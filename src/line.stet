@@ -21,3 +21,17 @@ pub fn Line.open_doors(self, station: Size) -> List<Door> {
 pub fn Line.full_score(self) -> Int {
   @stations.sum(station => station.waiting.sum(passenger => passenger.kind.fare))
 }
+
+// Three stars for a perfect run, two for three quarters of its score, and one for half.
+pub fn Line.stars(self, score: Int) -> Size {
+  full = @full_score()
+  if score >= full {
+    3
+  } else if 4 * score >= 3 * full {
+    2
+  } else if 2 * score >= full {
+    1
+  } else {
+    0
+  }
+}

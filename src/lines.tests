@@ -92,3 +92,8 @@ test "careless play keeps the floor sound, and accounts for every rider and poin
     expect run.score() == expected_score
   }
 }
+
+test "stars begin at half, three quarters and all of the full score" {
+  expect all[0].full_score() == 130
+  expect [-10, 64, 65, 97, 98, 129, 130].map(score => all[0].stars(score)) == [0, 0, 1, 1, 2, 2, 3]
+}

@@ -1,7 +1,7 @@
 // Draws a car and its riders from above.
 import extra/tui { Frame, Style }
 import ./grid { Door, Rect }
-import ./rider { Kind, Rider }
+import ./rider { Kind, Passenger, Rider }
 
 // One cell of the floor, in characters. That's about square on most terminals.
 pub const cell_columns = 5
@@ -89,4 +89,11 @@ pub fn draw_rider(edit frame: Frame, origin: Origin, rider: Rider, mood: Mood) {
   } else {
     frame.put(middle, bottom, " {letter} ", Style { ..style, bold: true })
   }
+}
+
+// Draws a passenger at full size, standing at the bottom of a space that's two cells deep.
+pub fn draw_waiting(edit frame: Frame, origin: Origin, passenger: Passenger) {
+  kind = passenger.kind
+  place = Rect { left: 0, top: 2 - kind.depth, right: kind.width, bottom: 2 }
+  draw_rider(edit frame, origin, Rider { passenger, place }, :calm)
 }

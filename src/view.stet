@@ -4,6 +4,7 @@ import extra/tui { Frame, Key }
 import ./app { App }
 import ./game { Game }
 import ./game_screen
+import ./menu_screen
 import ./page
 
 // This runs again after every key or timer, so it changes the state only inside a handler.
@@ -24,7 +25,25 @@ fn without_caps(key: Key) -> Key {
 
 fn handle_key(edit app: App, key: Key) {
   if key == :char('q') { return ui.quit() }
-  handle_game_key(edit app.game, key)
+  match (app.screen, key) {
+    (:menu, _) => handle_menu_key(edit app, key)
+    (:game, :enter) => app.proceed()
+    (:game, :escape) => app.screen = :menu
+    (:game, _) => handle_game_key(edit app.game(), key)
+  }
+}
+
+fn handle_menu_key(edit app: App, key: Key) {
+  match key {
+    :down | :tab => app.cycle_line(1)
+    :up => app.cycle_line(-1)
+    :enter | :char(' ') => app.play()
+    :char(digit) if 0 <= Int(digit) - Int('1') < app.entries.size => {
+      app.selected = Int(digit) - Int('1')
+      app.play()
+    }
+    else => {}
+  }
 }
 
 fn handle_game_key(edit game: Game, key: Key) {
@@ -38,7 +57,6 @@ fn handle_game_key(edit game: Game, key: Key) {
     :char('a') => game.push(:left)
     :char('w' | 's' | ' ') => game.push(:straight)
     :char('d') => game.push(:right)
-    :enter => game.close_doors()
     :char('u') | :backspace => game.undo()
     :char('r') => game.restart()
     else => {}
@@ -53,6 +71,10 @@ fn draw(edit frame: Frame, app: App) {
   }
 
   var sheet = Frame.new((page.columns, page.rows))
-  game_screen.draw(edit sheet, app.game)
+  match app.screen {
+    :menu => menu_screen.draw(edit sheet, app)
+    :game => game_screen.draw(edit sheet, app.game())
+  }
+
   frame.put_frame((frame.columns - page.columns) / 2, (frame.rows - page.rows) / 2, sheet)
 }

@@ -1,17 +1,23 @@
 // A Session runs the view with no terminal.
+import ./solutions { perfect_runs }
 
 const right = "\x1b[C"
+const escape = "\x1b"
 const back_tab = "\x1b[Z"
 
 fn render(edit session: ui.Session, edit app: App) -> Text {
   session.render((edit provider) => with ui.View = edit provider { show(edit app) }).text()
 }
 
-fn screen_after(keys: Str) -> Text {
+// Starts at the menu.
+fn screen_after_all(keys: Str) -> Text {
   var app = App.new(), session = ui.Session.new((80, 24))
-  session.send_keys(keys)
+  session.send_keys(keys, uses_alt: false)
   render(edit session, edit app)
 }
+
+// Starts on the first line.
+fn screen_after(keys: Str) -> Text { screen_after_all("1{keys}") }
 
 test "a rider boards at the chosen spot, and scores" {
   screen = screen_after("3{right}d")
@@ -46,4 +52,80 @@ test "a screen of any size can be drawn" (columns: u8, rows: u8) {
   var app = App.new(), session = ui.Session.new((Int(columns), Int(rows)))
   screen = render(edit session, edit app)
   expect screen.contains("Sunday Shuttle") == (columns >= 80 and rows >= 24)
+}
+
+test "the menu states each size, and a line that's left is picked up again" {
+  expect screen_after_all("").contains("2×2 → 1×1") and screen_after_all("").contains("2×1 rigid")
+  expect screen_after_all("\t\r").contains("Waiting at Aspen")
+  expect screen_after("a{escape}2w{escape}1") == screen_after("a")
+}
+
+test "the end of the line gives a tally, and the menu keeps the best score" {
+  run = "www\r\r\r"
+  expect screen_after(run).contains("Carried: 3    Missed stops: 0    Left on a platform: 10")
+  expect screen_after("{run}w0d") == screen_after(run)
+  expect screen_after("{run}\r1\r\r\r\r").contains("☆ ☆ ☆  30 of 130")
+}
+
+test "every line can be played to three stars from the keyboard, with its queues in view" {
+  index = each(0..perfect_runs.size)
+  var app = App.new(), session = ui.Session.new((80, 24))
+  session.send_keys("{index + 1}")
+  var screen = render(edit session, edit app)
+  for word in perfect_runs[index].words() {
+    trip = app.game().trip
+    last = trip.line.stations[trip.line.stations.size - 1]
+    expect screen.contains("{last.name} ↑↓")
+    expect trip.waiting.sum(passenger => passenger.kind.width * 5 + 1) + 7 <= 80
+
+    if word == "/" {
+      session.send_keys("\r")
+    } else {
+      session.send_keys(word[..1])
+      _ = render(edit session, edit app)
+      spots = trip.car.spots(app.game().reach())
+      here = spots.find(app.game().spot) else panic("the attendant isn't at a door")
+      steps = (Int(word[1] - '1') - here).floor_mod(spots.size)
+      session.send_keys(right.repeat(steps) + word[2..])
+    }
+
+    screen = render(edit session, edit app)
+  }
+
+  expect screen.contains("★ ★ ★") and screen.contains("Missed stops: 0    Left on a platform: 0")
+}
+
+const every_key: List<Text> = [
+  "0",
+  "1",
+  "2",
+  "5",
+  "9",
+  "a",
+  "a",
+  "w",
+  "w",
+  "d",
+  "d",
+  "u",
+  "r",
+  "?",
+  "é",
+  "\r",
+  "\t",
+  right,
+  "\x1b[D",
+  "\x1b[A",
+  escape,
+]
+
+test "no keys break the screen, or move the attendant off an open doorway" (choices: List<u8>) {
+  var app = App.new(), session = ui.Session.new((80, 24))
+  app.selected = choices.size % app.entries.size
+  app.play()
+  for choice in choices.first_items(60) {
+    session.send_keys(every_key[choice % every_key.size])
+    _ = render(edit session, edit app)
+    expect app.game().trip.car.is_doorway(app.game().spot, app.game().reach())
+  }
 }

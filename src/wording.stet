@@ -18,14 +18,14 @@ pub table title(kind: Kind) -> Str {
 pub fn stated_size(kind: Kind) -> Text {
   full = "{kind.width}×{kind.depth}"
   smallest = "{kind.min_width}×{kind.min_depth}"
-  if full == smallest { "{full}, rigid" } else { "{full}, squeezes to {smallest}" }
+  if full == smallest { "{full} rigid" } else { "{full} → {smallest}" }
 }
 
 pub fn choice(game: Game) -> Text {
-  passenger = game.chosen() else return "Empty hands: nudge whoever stands in the doorway."
+  passenger = game.chosen() else return "Empty hands: nudge whoever stands in the doorway"
   kind = passenger.kind
   stop = game.trip.line.stations[passenger.stop].name
-  "{title(kind)} for {stop}: {stated_size(kind)}. {kind.fare} points."
+  "{title(kind)} for {stop}: {stated_size(kind)}, {kind.fare} points"
 }
 
 table explanation(refusal: Refusal) -> Str {
@@ -68,4 +68,13 @@ fn forecast(trip: Trip) -> Run {
   } else {
     Run { text: "Everyone aboard for {next.name} has a way out.", style: page.dim }
   }
+}
+
+pub fn stars(count: Size) -> Text { "★ ".repeat(count) + "☆ ".repeat(3 - count) }
+
+pub table verdict(stars: Size) -> Str {
+  0    => "The complaints desk would like a word."
+  1    => "They got there. Some of them."
+  2    => "A good run, but there was room for one more."
+  else => "Everyone carried, and not a stop missed!"
 }

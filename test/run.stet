@@ -29,6 +29,12 @@ fn main() {
   terminal = Exec.stream(child, :input) else panic("it has no terminal")
   var screen = tui.Pane.new(80, 24, 0)
   wait_for(terminal, edit screen, "Sunday Shuttle")
+  terminal.add("1".bytes)
+  wait_for(terminal, edit screen, "Score 0 of 130")
+  terminal.add("w".bytes)
+  wait_for(terminal, edit screen, "Score 10 of 130")
+  terminal.add("\r\r\r".bytes)
+  wait_for(terminal, edit screen, "Carried: 1")
   terminal.add("q".bytes)
 
   // Read to the end, since it can't end while the terminal's buffer is full.
