@@ -7,7 +7,12 @@ pub type Screen = menu | game
 // `best` is the highest score of any finished run since the program started.
 pub data Entry { game: Game, best: Int? = none }
 
-pub data App { entries: List<Entry>, selected: Size = 0, screen: Screen = :menu }
+pub data App {
+  entries: List<Entry>,
+  selected: Size = 0,
+  screen: Screen = :menu,
+  is_help_open: Bool = false,
+}
 
 pub fn App.new() -> App {
   App { entries: lines.all.map(line => Entry { game: Game.new(line) }) }

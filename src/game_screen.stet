@@ -37,7 +37,7 @@ pub fn draw(edit frame: Frame, game: Game) {
     ("A W D", "push"),
     ("Enter", "depart"),
     ("U", "undo"),
-    ("Esc", "lines"),
+    ("?", "help"),
   ])
 }
 

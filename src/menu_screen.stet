@@ -37,7 +37,12 @@ pub fn draw(edit frame: Frame, app: App) {
     app.game().trip.line.blurb,
     page.plain,
   )
-  page.put_keys(edit frame, [("↑↓", "choose"), ("Enter", "play"), ("Q", "quit")])
+  page.put_keys(edit frame, [
+    ("↑↓", "choose"),
+    ("Enter", "play"),
+    ("?", "how to play"),
+    ("Q", "quit"),
+  ])
 }
 
 fn draw_cast(edit frame: Frame) {

@@ -4,6 +4,7 @@ import extra/tui { Frame, Key }
 import ./app { App }
 import ./game { Game }
 import ./game_screen
+import ./help_screen
 import ./menu_screen
 import ./page
 
@@ -24,8 +25,14 @@ fn without_caps(key: Key) -> Key {
 }
 
 fn handle_key(edit app: App, key: Key) {
-  if key == :char('q') { return ui.quit() }
+  if app.is_help_open {
+    app.is_help_open = false
+    return
+  }
+
   match (app.screen, key) {
+    (_, :char('q')) => ui.quit()
+    (_, :char('?' | 'h')) => app.is_help_open = true
     (:menu, _) => handle_menu_key(edit app, key)
     (:game, :enter) => app.proceed()
     (:game, :escape) => app.screen = :menu
@@ -72,6 +79,7 @@ fn draw(edit frame: Frame, app: App) {
 
   var sheet = Frame.new((page.columns, page.rows))
   match app.screen {
+    _ if app.is_help_open => help_screen.draw(edit sheet)
     :menu => menu_screen.draw(edit sheet, app)
     :game => game_screen.draw(edit sheet, app.game())
   }

@@ -129,3 +129,8 @@ test "no keys break the screen, or move the attendant off an open doorway" (choi
     expect app.game().trip.car.is_doorway(app.game().spot, app.game().reach())
   }
 }
+
+test "the key that closes the help does nothing else" {
+  expect screen_after("?").contains("you lose 2 times their points")
+  expect screen_after("?{each("w", "q", "\r")}") == screen_after("")
+}
