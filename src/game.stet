@@ -3,6 +3,7 @@ import ./car { Aim, Refusal, Spot }
 import ./line { Line }
 import ./rider { Passenger, Rider }
 import ./trip { OutOfPushes, Trip }
+import ./walk_off { Scene }
 
 // What came of the last command.
 pub type Outcome =
@@ -18,6 +19,8 @@ pub type Game {
   pub readonly choice: Size? = none,
   pub readonly spot: Spot = Spot { side: :bottom, column: 0 },
   pub readonly outcome: Outcome = :nothing,
+  // What's still to be shown of the last arrival. The trip itself is already past it.
+  pub readonly replay: List<Scene> = [],
   past: List<Trip> = [],
 }
 
@@ -101,7 +104,14 @@ pub fn Game.close_doors(edit self) {
   exits = @trip.depart().exits
   @choose_near(0)
   @outcome = :arrived(exits.size, @trip.missed.size - missed_before)
+  @replay = walk_off.scenes(exits, @trip.car.open_doors)
 }
+
+pub fn Game.advance_replay(edit self) {
+  if not @replay.is_empty() { _ = @replay.remove(0) }
+}
+
+pub fn Game.skip_replay(edit self) { @replay.clear() }
 
 pub fn Game.undo(edit self) {
   @trip = @past.pop() else return

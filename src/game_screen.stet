@@ -20,14 +20,10 @@ pub fn draw(edit frame: Frame, game: Game) {
 
   origin = Origin { column: (page.columns - trip.car.length * cell_columns) / 2, row: floor_row }
   picture.draw_car(edit frame, origin, trip.car.floor(), trip.line.doors, trip.car.open_doors)
-  stuck = trip.stuck_next()
-  for rider in trip.car.riders {
-    picture.draw_rider(edit frame, origin, rider, mood(game, rider, stuck))
-  }
-
+  if not trip.is_over() { draw_attendant(edit frame, origin, game) }
+  draw_crowd(edit frame, origin, game)
   if trip.is_over() { return draw_result(edit frame, trip) }
 
-  draw_attendant(edit frame, origin, game)
   draw_platform(edit frame, game)
   status = wording.status(game)
   page.put_centered(edit frame, page.rows - 2, status.text, status.style)
@@ -39,6 +35,20 @@ pub fn draw(edit frame: Frame, game: Game) {
     ("U", "undo"),
     ("?", "help"),
   ])
+}
+
+fn draw_crowd(edit frame: Frame, origin: Origin, game: Game) {
+  trip = game.trip
+  if game.replay.first() is some(scene) {
+    for rider in scene.standing { picture.draw_rider(edit frame, origin, rider, :calm) }
+    picture.draw_rider(edit frame, origin, scene.walker, :leaving)
+    return
+  }
+
+  stuck = if trip.is_over() { trip.car.riders } else { trip.stuck_next() }
+  for rider in trip.car.riders {
+    picture.draw_rider(edit frame, origin, rider, mood(game, rider, stuck))
+  }
 }
 
 fn mood(game: Game, rider: Rider, stuck: [Rider]) -> Mood {

@@ -8,6 +8,9 @@ import ./help_screen
 import ./menu_screen
 import ./page
 
+// How long a rider takes to walk one cell.
+const step_time = 90ms
+
 // This runs again after every key or timer, so it changes the state only inside a handler.
 pub fn show(edit app: App) {
   ui.intercept_keys(event => {
@@ -17,6 +20,10 @@ pub fn show(edit app: App) {
     mods is :plain | :shift
   })
 
+  if not app.game().replay.is_empty() and ui.every("walk", step_time) {
+    app.game().advance_replay()
+  }
+
   ui.canvas((edit frame) => draw(edit frame, app))
 }
 
@@ -25,6 +32,8 @@ fn without_caps(key: Key) -> Key {
 }
 
 fn handle_key(edit app: App, key: Key) {
+  // The player never has to wait for the replay.
+  app.game().skip_replay()
   if app.is_help_open {
     app.is_help_open = false
     return

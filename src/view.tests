@@ -63,7 +63,7 @@ test "the menu states each size, and a line that's left is picked up again" {
 test "the end of the line gives a tally, and the menu keeps the best score" {
   run = "www\r\r\r"
   expect screen_after(run).contains("Carried: 3    Missed stops: 0    Left on a platform: 10")
-  expect screen_after("{run}w0d") == screen_after(run)
+  expect screen_after("{run}w0d") == screen_after("{run}x")  // Any key skips the replay.
   expect screen_after("{run}\r1\r\r\r\r").contains("☆ ☆ ☆  30 of 130")
 }
 
@@ -133,4 +133,16 @@ test "no keys break the screen, or move the attendant off an open doorway" (choi
 test "the key that closes the help does nothing else" {
   expect screen_after("?").contains("you lose 2 times their points")
   expect screen_after("?{each("w", "q", "\r")}") == screen_after("")
+}
+
+test "riders walk off a cell at a time, and a key cuts that short" {
+  var app = App.new(), session = ui.Session.new((80, 24))
+  session.send_keys("15a\r")
+  expect render(edit session, edit app).contains("║╭^o^╮  ·  ")
+  session.advance(step_time)
+  expect render(edit session, edit app).contains("║  ·  ╭^o^╮")
+  session.advance(step_time)
+  expect render(edit session, edit app).contains("╚════╡╭^o^╮     ╞════╝")
+  session.advance(step_time)
+  expect render(edit session, edit app) == screen_after("5a\rx")
 }
