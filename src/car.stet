@@ -23,7 +23,7 @@ pub data Spot { side: Side, column: Int }
 // Left and right are as they're seen on the screen, at either wall.
 pub type Aim = left | straight | right
 
-pub type Refusal = out_of_reach | nobody_there | jammed | springs_back
+pub type Refusal = out_of_reach | nobody_there | jammed | no_room_to_side | springs_back
 
 table direction_of(aim: Aim, side: Side) -> Direction {
   :left     | _       => :left
@@ -79,7 +79,9 @@ pub fn Car.board(edit self, passenger: Passenger, spot: Spot, aim: Aim) {
   }
 
   if aim is not :straight {
-    crowd = pushed(crowd, @floor(), newcomer, direction_of(aim, spot.side))
+    crowd = pushed(crowd, @floor(), newcomer, direction_of(aim, spot.side)) catch _ {
+      fail Refusal.no_room_to_side
+    }
   }
 
   @riders = spring_back(crowd, @floor())

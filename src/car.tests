@@ -49,7 +49,7 @@ test "a coat squeezes through the door where luggage can't" {
 test "if the step to the side is blocked, the step in is taken back" {
   var car = car_of(sketch.read(".... .... .... ab.."))
   before = car
-  expect car.board(Passenger { kind: :commuter, stop: 1 }, below(1), :left) fails :jammed
+  expect car.board(Passenger { kind: :commuter, stop: 1 }, below(1), :left) fails :no_room_to_side
   expect car == before
 }
 

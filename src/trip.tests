@@ -54,7 +54,7 @@ test "someone who is left on the platform earns nothing and costs nothing" {
 
 test "boarding and nudging use up pushes, and a refusal doesn't" {
   var trip = shuttle([early, late], 2)
-  expect trip.board(0, doorway, :left) fails car.Refusal.jammed
+  expect trip.board(0, doorway, :left) fails car.Refusal.no_room_to_side
   trip.board(0, doorway, :straight)
   trip.nudge(doorway, :right)
   expect trip.board(0, doorway, :straight) fails OutOfPushes {}

@@ -31,7 +31,8 @@ test "capitals work too, and Tab goes along the queue" {
 }
 
 test "the screen says why nobody moved" {
-  expect screen_after("aa").contains("so nobody moves")
+  expect screen_after("aa").contains("not to that side, so nobody moves")
+  expect screen_after("wwwww").contains("The crowd can't give that way")
   expect screen_after("0w").contains("Nobody is standing")
 }
 

@@ -29,10 +29,11 @@ pub fn choice(game: Game) -> Text {
 }
 
 table explanation(refusal: Refusal) -> Str {
-  :jammed       => "The crowd can't give that way, so nobody moves."
-  :nobody_there => "Nobody is standing in that part of the doorway."
-  :springs_back => "The coat just springs back."
-  :out_of_reach => "You can only reach an open doorway."
+  :jammed          => "The crowd can't give that way, so nobody moves."
+  :no_room_to_side => "There's room to step in, but not to that side, so nobody moves."
+  :nobody_there    => "Nobody is standing in that part of the doorway."
+  :springs_back    => "The coat just springs back."
+  :out_of_reach    => "You can only reach an open doorway."
 }
 
 // What just happened, if it needs saying, and otherwise what would happen at the next station.
@@ -66,7 +67,7 @@ fn forecast(trip: Trip) -> Run {
   if trip.waiting.is_empty() {
     Run { text: "All aboard! Press Enter to leave for {next.name}.", style: page.good }
   } else {
-    Run { text: "Everyone aboard for {next.name} has a way out.", style: page.dim }
+    Run { text: "Nobody would be stuck at {next.name}.", style: page.dim }
   }
 }
 
