@@ -72,6 +72,8 @@ pub fn Rect.back(self, direction: Direction) -> Int {
 
 // Whether one step in that direction would run into `ahead`.
 pub fn Rect.leans_on(self, ahead: Rect, direction: Direction) -> Bool {
+  claim result == (not @overlaps(ahead) and would_hit(self, ahead, direction))
+
   is_in_line = if direction.is_lengthwise() {
     @top < ahead.bottom and ahead.top < @bottom
   } else {
@@ -79,6 +81,18 @@ pub fn Rect.leans_on(self, ahead: Rect, direction: Direction) -> Bool {
   }
 
   is_in_line and @front(direction) == ahead.back(direction)
+}
+
+spec fn would_hit(moving: Rect, other: Rect, direction: Direction) -> Bool {
+  (across, down) = match direction {
+    :left => (-1, 0)
+    :right => (1, 0)
+    :up => (0, -1)
+    :down => (0, 1)
+  }
+
+  max(moving.left + across, other.left) < min(moving.right + across, other.right)
+    and max(moving.top + down, other.top) < min(moving.bottom + down, other.bottom)
 }
 
 // Moves the leading edge one cell in that direction.

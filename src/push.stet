@@ -4,14 +4,14 @@
 // to them. A rider who can't slide yields by squeezing, if their coat has any give left, and the
 // push ends there.
 import ./grid { Direction, Rect }
-import ./rider { Rider, are_apart, has_stated_size }
+import ./rider { Rider, are_apart, has_stated_size, is_legal }
 
 // A push of one cell on `first`, who is one of `riders`.
 pub data Push { riders: [Rider], floor: Rect, first: Rider, direction: Direction }
 
 // Returns where everyone stands after the push, or none if the chain can't yield.
 pub fn Push.outcome(self) -> List<Rider>? {
-  claim (result is not none) == (slides(self, @first) or @first.has_give(@direction))
+  claim (result is not none) == is_allowed(self)
   claim if result is some(after) {
     after.size == @riders.size
       and every i in 0..after.size { is_outcome(self, @riders[i], after[i]) }
@@ -64,6 +64,10 @@ fn Push.reaches(self, rider: Rider) -> Bool {
   false
 }
 
+spec fn is_allowed(push: Push) -> Bool {
+  slides(push, push.first) or push.first.has_give(push.direction)
+}
+
 spec fn slides(push: Push, rider: Rider) -> Bool {
   decreases 16 - rider.place.back(push.direction)
 
@@ -88,8 +92,11 @@ spec fn is_in_chain(push: Push, rider: Rider) -> Bool {
 // Everyone in the chain gives up one cell, and nobody else is disturbed.
 spec fn is_outcome(push: Push, before: Rider, after: Rider) -> Bool {
   if not is_in_chain(push, before) { return after == before }
-  direction = push.direction
-  gain = if slides(push, before) { 1 } else { 0 }
+  gives_way(before, after, push.direction, if slides(push, before) { 1 } else { 0 })
+}
+
+// The rider's back moves one cell in that direction, and their front moves `gain` cells.
+spec fn gives_way(before: Rider, after: Rider, direction: Direction, gain: Int) -> Bool {
   after.passenger == before.passenger
     and after.place.back(direction) == before.place.back(direction) + 1
     and after.place.front(direction) == before.place.front(direction) + gain
@@ -98,4 +105,42 @@ spec fn is_outcome(push: Push, before: Rider, after: Rider) -> Bool {
     } else {
       after.place.left == before.place.left and after.place.right == before.place.right
     }
+}
+
+// Any legal crowd in which each rider has stayed, squeezed or slid, whatever the rule above says.
+spec fn is_possible(push: Push, after: [Rider]) -> Bool {
+  after.size == push.riders.size and is_legal(after, push.floor) and every i in 0..after.size {
+    after[i] == push.riders[i]
+      or gives_way(push.riders[i], after[i], push.direction, 0)
+      or gives_way(push.riders[i], after[i], push.direction, 1)
+  }
+}
+
+// The player is never refused a push that the crowd had some way to take.
+pub proof fn refused_only_if_impossible(push: Push, after: [Rider], first: Size) {
+  require is_possible(push, after) and first < after.size
+  require push.first == push.riders[first] and after[first] != push.first
+  claim is_allowed(push)
+
+  slides_if_possible(push, after, first)
+}
+
+proof fn slides_if_possible(push: Push, after: [Rider], index: Size) {
+  require is_possible(push, after) and index < after.size
+  decreases 16 - push.riders[index].place.back(push.direction)
+  claim if gives_way(push.riders[index], after[index], push.direction, 1) {
+    slides(push, push.riders[index])
+  }
+
+  if gives_way(push.riders[index], after[index], push.direction, 1) {
+    prove every i in 0..after.size {
+      if push.riders[index].place.leans_on(push.riders[i].place, push.direction) {
+        push.riders[i].has_give(push.direction) or slides(push, push.riders[i])
+      }
+    } by {
+      if push.riders[index].place.leans_on(push.riders[i].place, push.direction) {
+        slides_if_possible(push, after, i)
+      }
+    }
+  }
 }
