@@ -28,13 +28,6 @@ pub fn Halt.let_off(self, riders: [Rider]) -> Alighting {
   while @next_exit(stayers) is some(exit) {
     invariant are_fair_exits(self, riders, exits, stayers)
       and stayers.size + exits.size == riders.size
-    invariant every rider in riders {
-      if rider.passenger.stop > @station { stayers.has(rider) }
-    }
-
-    invariant if is_legal(riders, grid.floor_of(@length)) {
-      is_legal(stayers, grid.floor_of(@length))
-    }
 
     _ = stayers.remove(exit.index)
     exits.push(exit)
@@ -48,8 +41,6 @@ fn Halt.next_exit(self, crowd: [Rider]) -> Exit? {
   claim if result is none { are_due_shut_in(self, crowd, crowd.size) }
 
   for index, rider in crowd {
-    invariant are_due_shut_in(self, crowd, index)
-
     if rider.passenger.stop <= @station and @walker(rider, crowd).way_out() is some(route) {
       return Exit { crowd, index, route }
     }

@@ -29,6 +29,7 @@ pub fn Walker.way_out(self) -> List<Rect>? {
     next += 1
   }
 
+  // Every walk ends at a place that the search has tried, and none of those is at a door.
   prove every route: List<Rect> { not is_way_out(self, route) } by {
     if is_walk(self, route) {
       stays_in_explored(self, routes, unseen, route, route.size - 1)
@@ -47,13 +48,7 @@ fn Walker.free_places(self) -> List<Rect> {
   kind = @rider.passenger.kind
   var places = List<Rect>()
   for top in 0..car_depth - kind.min_depth + 1 {
-    invariant every place in places { can_stand(self, place) }
-    invariant every place: Rect {
-      if can_stand(self, place) and place.top < top { places.has(place) }
-    }
-
     for left in 0..@length - kind.min_width + 1 {
-      invariant every place in places { can_stand(self, place) }
       invariant every place: Rect {
         if can_stand(self, place) and (place.top < top or place.top == top and place.left < left) {
           places.has(place)

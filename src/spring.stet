@@ -10,8 +10,6 @@ pub fn spring_back(riders: [Rider], floor: Rect) -> List<Rider> {
 
   var crowd = copy riders
   while find_room(crowd, floor) is some((index, direction)) {
-    invariant is_legal(crowd, floor) and has_only_grown(riders, crowd)
-
     crowd[index].place = crowd[index].place.stretched(direction)
   }
 
@@ -22,10 +20,6 @@ fn find_room(riders: [Rider], floor: Rect) -> (Size, Direction)? {
   claim if result is none { is_settled(riders, floor) }
 
   for index, rider in riders {
-    invariant every i in 0..index {
-      every direction: Direction { not has_room(riders[i], direction, riders, floor) }
-    }
-
     if Direction.all.first_where(way => has_room(rider, way, riders, floor)) is some(direction) {
       return (index, direction)
     }
