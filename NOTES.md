@@ -19,3 +19,22 @@ The brief leaves these open. Each is decided as it says here.
 6. A rider gets off if, and only if, their stop has come and a wide enough path leads to an open
    door once those ahead have left.
 7. I score once for everyone I carry, and lose points only for a stop that was really missed.
+
+## Other rules
+- A coat squeezes only when it can't slide, and the push stops there. So the coat at the far end of
+  a chain squeezes first.
+- A rider boards at full size, and is pushed straight in until wholly inside. A step to the side
+  comes after that, and if it's blocked they don't board at all.
+- Nobody is pushed out of the car, even through an open door.
+- Coats spring back after a whole move, or after the last rider has got off, and push nobody. The
+  one who boarded first gets a disputed cell, and tries left, right, up and down in that order.
+- Each station allows a push for everyone waiting, and two more. A refused push is free. A nudge that
+  would only dent a coat is refused.
+- Whoever is still waiting when the doors close is left behind, and earns and costs nothing.
+- Both sides open at the last station, but a rider who is jammed in there has still missed their
+  stop.
+- A rider is worth ten points for each cell of their smallest size. Half of a line's full score
+  earns one star, three quarters two, and all of it three.
+- Undo has no limit, and takes back a departure or a restart too. Each line keeps its game and its
+  best finished score until the program ends.
+- A key that's pressed while riders walk off skips the rest of that, and then does its usual job.
