@@ -33,8 +33,8 @@ there. You score a rider's points when they board, and lose twice that if they m
 ## What's proved
 These hold for every crowd, in any call that returns.
 
-- A push of one cell moves or squeezes everyone in its chain, and nobody else. It's refused only if
-  the crowd has no legal way to take it. A boarding or a nudge that's refused changes nothing.
+- A push of one cell moves or squeezes everyone in its chain, and nobody else. It jams only if the
+  crowd has no legal way to take it. A boarding or a nudge that's refused changes nothing.
 - Nobody is ever below their stated size, on top of someone else or in a wall, and luggage keeps its
   shape. No push loses a rider or changes their stop.
 - After every move and every stop, no coat is still squeezed beside free room.
@@ -45,7 +45,7 @@ These hold for every crowd, in any call that returns.
 
 ## What's only tested
 - That boarding and nudging make the right pushes, on the right rider, and what counts as an open
-  doorway for pushing or for getting off.
+  doorway for pushing or for getting off. Also that a nudge which only dents a coat is refused.
 - The table of sizes and points, and that each line has a perfect run.
 - The keys, the screen, the warning about who would be stuck, undo and the stars.
 
