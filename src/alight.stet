@@ -50,6 +50,10 @@ fn Halt.next_exit(self, crowd: [Rider]) -> Exit? {
 }
 
 fn Halt.walker(self, rider: Rider, crowd: [Rider]) -> Walker {
+  // The claims below call this too, so it mustn't leave out a rider or a door.
+  claim result.rider == rider and result.crowd == crowd
+  claim result.length == @length and result.open_doors == @open_doors
+
   Walker { rider, crowd, length: @length, open_doors: @open_doors }
 }
 

@@ -13,7 +13,17 @@ pub type Edge = Int where -2 <= it <= 16
 pub data Rect { left: Edge, top: Edge, right: Edge, bottom: Edge }
   where left < right and top < bottom
 
+pub spec fn Rect.has_cell(self, column: Int, row: Int) -> Bool {
+  @left <= column < @right and @top <= row < @bottom
+}
+
 pub fn floor_of(length: CarLength) -> Rect {
+  claim every column: Int {
+    every row: Int {
+      result.has_cell(column, row) == (0 <= column < length and 0 <= row < 4)
+    }
+  }
+
   Rect { left: 0, top: 0, right: length, bottom: car_depth }
 }
 
@@ -26,13 +36,29 @@ pub type Side = top | bottom
 
 pub data Door { side: Side, left: Edge }
 
+// A door is a gap of two cells in its wall, and the walls are the rows just outside the floor.
+pub spec fn Door.has_cell(self, column: Int, row: Int) -> Bool {
+  row == wall_row(@side) and (column == @left or column == @left + 1)
+}
+
+pub spec fn wall_row(side: Side) -> Int {
+  if side is :top { -1 } else { car_depth }
+}
+
 // Whether `place` is against the door's wall, and within the width of the door.
 pub fn Door.admits(self, place: Rect) -> Bool {
+  // The next step outward is all into the gap, so no floor is left for anyone to block.
+  spec next_row = if @side is :top { place.top - 1 } else { place.bottom }
+  claim result == every column in place.left..place.right { @has_cell(column, next_row) }
+
   is_at_wall = if @side is :top { place.top == 0 } else { place.bottom == car_depth }
   is_at_wall and @left <= place.left and place.right <= @left + door_width
 }
 
 pub fn Rect.contains(self, inner: Rect) -> Bool {
+  claim result
+    == (@has_cell(inner.left, inner.top) and @has_cell(inner.right - 1, inner.bottom - 1))
+
   @left <= inner.left and inner.right <= @right and @top <= inner.top and inner.bottom <= @bottom
 }
 
@@ -119,5 +145,7 @@ pub fn Rect.slid(self, direction: Direction) -> Rect { @stretched(direction).squ
 
 // Whether the two top left corners are one cell apart, and not diagonally.
 pub fn Rect.is_one_step_from(self, other: Rect) -> Bool {
+  claim result == ((@left - other.left, @top - other.top) is (-1 | 1, 0) | (0, -1 | 1))
+
   (@left - other.left).abs() + (@top - other.top).abs() == 1
 }

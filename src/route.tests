@@ -38,3 +38,22 @@ test "a coat needs only its smallest size" {
 test "the whole of a suitcase has to be in the doorway" {
   expect corners(".... .... bcd. SSa.", 'S') is none
 }
+
+fn can_leave(rows: Str, letter: u8, side: grid.Side) -> Bool {
+  crowd = sketch.read(if side is :top { rows } else { rows.words().list().reversed().join(" ") })
+  leaving = crowd.riders[crowd.index_of(letter)]
+  open_doors = [Door { side, left: 1 }]
+  walker = Walker { rider: leaving, crowd: crowd.riders, length: crowd.length, open_doors }
+  walker.way_out() is not none
+}
+
+// Each sketch has the door in the top wall, and is turned over for the bottom one.
+test "nobody leaves through whoever stands in the doorway, at either wall" {
+  side = each(grid.Side.all)
+  expect not can_leave(".bc. .a.. .... ....", 'a', side)
+  expect not can_leave("abc. .... .... ....", 'a', side)
+  expect not can_leave(".bca .... .... ....", 'a', side)
+  expect not can_leave("..b. .SS. .... ....", 'S', side)
+  expect can_leave(".b.. .a.. .... ....", 'a', side)
+  expect can_leave("b..c .SS. .... ....", 'S', side)
+}
