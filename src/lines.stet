@@ -110,3 +110,10 @@ pub const all: List<Line> = [
     ],
   },
 ]
+
+// Each station but the last allows a push for everyone waiting, and two more.
+claim has_two_spare_pushes
+
+const has_two_spare_pushes = all.all(route => {
+  route.stations[..route.stations.size - 1].all(stop => stop.pushes == stop.waiting.size + 2)
+})

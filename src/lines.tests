@@ -97,3 +97,24 @@ test "stars begin at half, three quarters and all of the full score" {
   expect all[0].full_score() == 130
   expect [-10, 64, 65, 97, 98, 129, 130].map(score => all[0].stars(score)) == [0, 0, 1, 1, 2, 2, 3]
 }
+
+// These are counted by hand. Nobody can be pushed at the last station.
+const allowances: List<List<Int>> = [
+  [8, 6, 5, 0],
+  [8, 7, 7, 0],
+  [8, 7, 6, 0],
+  [9, 7, 8, 6, 0],
+  [10, 10, 9, 9, 8, 0],
+]
+
+test "each station allows its own pushes, however many were left at the one before" {
+  index = each(0..all.size)
+  does_board = each(false, true)
+  var run = Trip.new(all[index])
+  for allowance in allowances[index] {
+    expect run.pushes_left == allowance
+    if run.is_over() { break }
+    if does_board and run.station == 0 { make_push(edit run, 1, 0, :straight) }
+    _ = run.depart()
+  }
+}

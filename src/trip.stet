@@ -19,11 +19,14 @@ pub type Trip {
   pub readonly missed: List<Passenger> = [],
 }
   claim @station < @line.stations.size
+  claim @pushes_left <= @line.stations[@station].pushes
 
 pub type OutOfPushes {}
 
 pub fn Trip.new(line: Line) -> Trip {
   claim result.score() == 0
+  claim result.line == line and result.station == 0 and result.car.riders.is_empty()
+  claim result.waiting == line.stations[0].waiting and result.pushes_left == line.stations[0].pushes
 
   first = line.stations[0]
   car = Car.new(line.length, line.open_doors(0))
@@ -40,6 +43,7 @@ pub fn Trip.is_over(self) -> Bool { @station == @line.stations.size - 1 }
 pub fn Trip.board(edit self, who: Size, spot: Spot, aim: Aim) {
   require who < @waiting.size
   claim if fails { self == old self }
+  claim (fails OutOfPushes) == (old @pushes_left == 0)
   claim if succeeds {
     @score() == (old self).score() + (old @waiting)[who].kind.fare
       and @waiting == (old @waiting)[..who] + (old @waiting)[who + 1..]
@@ -56,6 +60,7 @@ pub fn Trip.board(edit self, who: Size, spot: Spot, aim: Aim) {
 
 pub fn Trip.nudge(edit self, spot: Spot, aim: Aim) {
   claim if fails { self == old self }
+  claim (fails OutOfPushes) == (old @pushes_left == 0)
   claim if succeeds { @pushes_left == old @pushes_left - 1 }
   claim @score() == (old self).score()
 
@@ -67,7 +72,12 @@ pub fn Trip.nudge(edit self, spot: Spot, aim: Aim) {
 // Leaves whoever is still waiting, goes to the next station, and lets people off there.
 pub fn Trip.depart(edit self) -> Alighting {
   require not @is_over()
-  claim @station == old @station + 1 and @carried == old @carried
+  claim @station == old @station + 1 and @carried == old @carried and @line == old @line
+
+  // Neither unused pushes nor those who were left waiting come along.
+  claim @pushes_left == @line.stations[@station].pushes
+  claim @waiting == @line.stations[@station].waiting
+
   claim every door: Door {
     @car.open_doors.has(door)
       == (@line.doors.has(door) and @line.stations[@station].sides.has(door.side))
