@@ -23,8 +23,14 @@ pub type Game {
   pub readonly replay: List<Scene> = [],
   past: List<Trip> = [],
 }
+  // Whatever changes the trip leaves one more step to undo, and no step is ever dropped.
+  claim every method except [undo] {
+    @past == if @trip == old @trip { old @past } else { old @past + [old @trip] }
+  }
 
 pub fn Game.new(line: Line) -> Game {
+  claim result.trip == Trip.new(line) and result.past.is_empty()
+
   var game = Game { trip: Trip.new(line) }
   game.choose_near(0)
   game
@@ -114,12 +120,16 @@ pub fn Game.advance_replay(edit self) {
 pub fn Game.skip_replay(edit self) { @replay.clear() }
 
 pub fn Game.undo(edit self) {
+  claim if (old @past).is_empty() { self == old self } else { @past + [@trip] == old @past }
+
   @trip = @past.pop() else return
   @choose_near(@choice else 0)
 }
 
 // A restart can be undone too.
 pub fn Game.restart(edit self) {
+  claim @trip == Trip.new(old @trip.line)
+
   fresh = Trip.new(@trip.line)
   if @trip != fresh { @past.push(replace(edit @trip, fresh)) }
   @choose_near(0)

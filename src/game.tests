@@ -65,3 +65,20 @@ test "a rider who takes the place of one just like them counts as moved" {
   game.push(:straight)
   expect game.outcome == :pushed(game.trip.car.riders)
 }
+
+test "undo goes all the way back through a long game" {
+  var game = first_snow(), history = List<Trip>()
+  for _ in 0..100 {
+    history.push(game.trip)
+    game.push(:straight)
+    history.push(game.trip)
+    game.close_doors()
+    history.push(game.trip)
+    game.restart()
+  }
+
+  for expected in reverse history {
+    game.undo()
+    expect game.trip == expected
+  }
+}
