@@ -33,6 +33,11 @@ pub fn Rider.has_give(self, direction: Direction) -> Bool {
 
 // Whether the rider is below full size in that direction.
 pub fn Rider.is_squeezed(self, direction: Direction) -> Bool {
+  // A rider is squeezed just when their kind allows them to be a step larger.
+  claim if has_stated_size(self) and @place.stretched(direction) returns place {
+    result == has_stated_size(Rider { ..self, place })
+  }
+
   if direction.is_lengthwise() {
     @place.width() < @passenger.kind.width
   } else {
