@@ -1,6 +1,7 @@
 // A car full of riders, and what an attendant can do to it from the platform.
 import ./alight { Alighting, Halt, is_alighting }
 import ./grid { CarLength, Direction, Door, Rect, Side, car_depth, door_width }
+import ./moves { is_open, nudged, one_push }
 import ./push { Push }
 import ./rider { Passenger, Rider, are_apart, has_stated_size, is_legal }
 import ./spring { has_only_grown, is_settled, spring_back }
@@ -34,6 +35,8 @@ table direction_of(aim: Aim, side: Side) -> Direction {
 
 // Whether an open door spans `width` columns, starting at the spot.
 pub fn Car.is_doorway(self, spot: Spot, width: Size) -> Bool {
+  claim if width > 0 { result == is_open(self, spot, width) }
+
   0 <= spot.column <= @length - width and @open_doors.any(door => {
     door.side == spot.side and door.left <= spot.column <= door.left + door_width - width
   })
@@ -92,6 +95,9 @@ pub fn Car.nudge(edit self, spot: Spot, aim: Aim) {
   claim if fails { self == old self }
   claim if succeeds { (old self).is_doorway(spot, 1) }
   claim @riders.size == old @riders.size and keeps_passengers(old @riders, @riders)
+  claim @length == old @length and @open_doors == old @open_doors
+  claim if nudged(old self, spot, aim) returns crowd { succeeds and @riders == crowd }
+  claim if nudged(old self, spot, aim) fails reason { fails reason }
 
   if not @is_doorway(spot, 1) { fail Refusal.out_of_reach }
 
@@ -116,6 +122,12 @@ pub fn Car.arrive(edit self, station: Size, open_doors: [Door]) -> Alighting {
 }
 
 fn pushed(riders: [Rider], floor: Rect, first: Size, direction: Direction) -> List<Rider> {
+  claim if one_push(riders, floor, first, direction) is some(crowd) {
+    succeeds and result == crowd
+  } else {
+    fails :jammed
+  }
+
   Push { riders, floor, first: riders[first], direction }.outcome() else fail Refusal.jammed
 }
 

@@ -12,6 +12,7 @@ pub data Push { riders: [Rider], floor: Rect, first: Rider, direction: Direction
 // Returns where everyone stands after the push, or none if the chain can't yield.
 pub fn Push.outcome(self) -> List<Rider>? {
   claim (result is not none) == is_allowed(self)
+  claim if result is some(after) { after == crowd_after(self) }
   claim if result is some(after) {
     after.size == @riders.size
       and every i in 0..after.size { is_outcome(self, @riders[i], after[i]) }
@@ -64,7 +65,7 @@ fn Push.reaches(self, rider: Rider) -> Bool {
   false
 }
 
-spec fn is_allowed(push: Push) -> Bool {
+pub spec fn is_allowed(push: Push) -> Bool {
   slides(push, push.first) or push.first.has_give(push.direction)
 }
 
@@ -87,6 +88,21 @@ spec fn is_in_chain(push: Push, rider: Rider) -> Bool {
       and is_in_chain(push, behind)
       and slides(push, behind)
   }
+}
+
+// Where an allowed push leaves everyone, so that a claim can follow one push with another.
+pub spec fn crowd_after(push: Push) -> [Rider] {
+  push.riders.map(rider => rider_after(push, rider))
+}
+
+spec fn rider_after(push: Push, rider: Rider) -> Rider {
+  if not is_in_chain(push, rider) { return rider }
+  if slides(push, rider) {
+    return Rider { ..rider, place: rider.place.slid(push.direction) }
+  }
+
+  if not rider.has_give(push.direction) { return rider }
+  Rider { ..rider, place: rider.place.squeezed(push.direction) }
 }
 
 // Everyone in the chain gives up one cell, and nobody else is disturbed.
