@@ -1,7 +1,7 @@
 // A car full of riders, and what an attendant can do to it from the platform.
 import ./alight { Alighting, Halt, is_alighting }
 import ./grid { CarLength, Direction, Door, Rect, Side, car_depth, door_width }
-import ./moves { is_open, nudged, one_push }
+import ./moves { boarded, is_open, nudged, one_push, pushes }
 import ./push { Push }
 import ./rider { Passenger, Rider, are_apart, has_stated_size, is_legal }
 import ./spring { has_only_grown, is_settled, spring_back }
@@ -63,6 +63,9 @@ pub fn Car.board(edit self, passenger: Passenger, spot: Spot, aim: Aim) {
   claim if succeeds { @riders.size == old @riders.size + 1 }
   claim if succeeds { @riders[@riders.size - 1].passenger == passenger }
   claim keeps_passengers(old @riders, @riders)
+  claim @length == old @length and @open_doors == old @open_doors
+  claim if boarded(old self, passenger, spot, aim) returns after { succeeds and @riders == after }
+  claim if boarded(old self, passenger, spot, aim) fails reason { fails reason }
 
   kind = passenger.kind
   if not @is_doorway(spot, kind.width) { fail Refusal.out_of_reach }
@@ -72,7 +75,9 @@ pub fn Car.board(edit self, passenger: Passenger, spot: Spot, aim: Aim) {
   newcomer = @riders.size
   var crowd = @riders + [Rider { passenger, place }]
   inward = direction_of(:straight, spot.side)
+  spec start = crowd
   for steps in 0..kind.depth {
+    invariant pushes(start, @floor(), newcomer, inward, steps) == crowd
     invariant crowd.size == newcomer + 1 and keeps_passengers(@riders, crowd)
     invariant are_apart(crowd) and every rider in crowd { has_stated_size(rider) }
     invariant every i in 0..newcomer { @floor().contains(crowd[i].place) }

@@ -3,8 +3,36 @@
 import ./car { Aim, Car, Refusal, Spot }
 import ./grid { Direction, Rect, Side, car_depth, floor_of, wall_row }
 import ./push { Push, crowd_after, is_allowed }
-import ./rider { Rider }
+import ./rider { Passenger, Rider }
 import ./spring { sprung }
+
+// Boarding is a push inward on the newcomer for each cell of their depth, and then one to the side
+// if that's the aim. Coats spring back only after the last of those.
+pub spec fn boarded(car: Car, passenger: Passenger, spot: Spot, aim: Aim) -> [Rider] fails Refusal {
+  if not is_open(car, spot, passenger.kind.width) { fail :out_of_reach }
+
+  floor = floor_of(car.length)
+  newcomer = car.riders.size
+  proof rider.fits_in_car(car.riders, car.length)
+  var crowd = car.riders + [Rider { passenger, place: outside(passenger, spot) }]
+  crowd = pushes(crowd, floor, newcomer, inward(spot.side), passenger.kind.depth) else fail :jammed
+  if sideways(aim) is some(direction) {
+    crowd = one_push(crowd, floor, newcomer, direction) else fail :no_room_to_side
+  }
+
+  sprung(crowd, floor)
+}
+
+// Where a passenger starts: at full size, with the floor just ahead of them.
+pub spec fn outside(passenger: Passenger, spot: Spot) -> Rect {
+  require 0 <= spot.column <= 14
+
+  (left, right) = (spot.column, spot.column + passenger.kind.width)
+  match spot.side {
+    :top => Rect { left, right, top: -passenger.kind.depth, bottom: 0 }
+    :bottom => Rect { left, right, top: car_depth, bottom: car_depth + passenger.kind.depth }
+  }
+}
 
 // A nudge is one push on whoever stands at the spot, and then coats spring back.
 pub spec fn nudged(car: Car, spot: Spot, aim: Aim) -> [Rider] fails Refusal {
@@ -36,6 +64,21 @@ pub spec fn stands_at(rider: Rider, spot: Spot) -> Bool {
 pub spec fn one_push(riders: [Rider], floor: Rect, first: Int, direction: Direction) -> [Rider]? {
   push = Push { riders, floor, first: try riders.get(first), direction }
   if is_allowed(push) { crowd_after(push) } else { none }
+}
+
+// That many pushes in a row. It's none if any of them jams.
+pub spec fn pushes(
+  riders: [Rider],
+  floor: Rect,
+  first: Int,
+  direction: Direction,
+  count: Int,
+) -> [Rider]? {
+  require riders.size <= Size.max_items()
+  claim if result is some(crowd) { crowd.size == riders.size }
+
+  if count <= 0 { return riders }
+  one_push(try pushes(riders, floor, first, direction, count - 1), floor, first, direction)
 }
 
 pub spec fn inward(side: Side) -> Direction {

@@ -70,3 +70,11 @@ claim every rider: Rider {
       and rider.place.depth() == rider.passenger.kind.depth
   }
 }
+
+// Everyone needs a cell to themselves, and the longest car has 56.
+pub proof fn fits_in_car(riders: [Rider], length: grid.CarLength) {
+  require is_legal(riders, grid.floor_of(length))
+  claim riders.size <= 56
+
+  pigeonhole_in_range(riders, rider => 4 * rider.place.left + rider.place.top, 0, 56)
+}
