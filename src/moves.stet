@@ -2,7 +2,7 @@
 // refused. None of this is built, and it's kept apart from the code in car.stet that it checks.
 import ./car { Aim, Car, Refusal, Spot }
 import ./grid { Direction, Rect, Side, car_depth, floor_of, wall_row }
-import ./push { Push, crowd_after, is_allowed }
+import ./push { Push, crowd_after, is_allowed, is_possible, refused_only_if_impossible }
 import ./rider { Passenger, Rider }
 import ./spring { sprung }
 
@@ -62,7 +62,22 @@ pub spec fn stands_at(rider: Rider, spot: Spot) -> Bool {
 
 // Pushes the rider at `first` by one cell. It's none if the chain can't yield.
 pub spec fn one_push(riders: [Rider], floor: Rect, first: Int, direction: Direction) -> [Rider]? {
+  // No step of a boarding or a nudge jams if the crowd had some way to let that rider move.
+  claim if result is none and riders.get(first) is some(rider) {
+    every after: List<Rider> {
+      if is_possible(Push { riders, floor, first: rider, direction }, after) {
+        after[first] == rider
+      }
+    }
+  }
+
   push = Push { riders, floor, first: try riders.get(first), direction }
+  prove every after: List<Rider> {
+    if is_possible(push, after) and after[first] != push.first { is_allowed(push) }
+  } by {
+    refused_only_if_impossible(push, after, first)
+  }
+
   if is_allowed(push) { crowd_after(push) } else { none }
 }
 

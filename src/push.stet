@@ -123,13 +123,20 @@ spec fn gives_way(before: Rider, after: Rider, direction: Direction, gain: Int) 
     }
 }
 
-// Any legal crowd in which each rider has stayed, squeezed or slid, whatever the rule above says.
-spec fn is_possible(push: Push, after: [Rider]) -> Bool {
-  after.size == push.riders.size and is_legal(after, push.floor) and every i in 0..after.size {
-    after[i] == push.riders[i]
-      or gives_way(push.riders[i], after[i], push.direction, 0)
-      or gives_way(push.riders[i], after[i], push.direction, 1)
-  }
+// Any crowd in which each rider has stayed, squeezed or slid, whatever the rule above says, and
+// nobody is crushed, trodden on or pushed into a wall. A newcomer may still be partly outside.
+pub spec fn is_possible(push: Push, after: [Rider]) -> Bool {
+  after.size == push.riders.size
+    and are_apart(after)
+    and every rider in after {
+      has_stated_size(rider)
+        and rider.place.front(push.direction) <= push.floor.front(push.direction)
+    }
+    and every i in 0..after.size {
+      after[i] == push.riders[i]
+        or gives_way(push.riders[i], after[i], push.direction, 0)
+        or gives_way(push.riders[i], after[i], push.direction, 1)
+    }
 }
 
 // The player is never refused a push that the crowd had some way to take.
