@@ -1,9 +1,9 @@
 // A car full of riders, and what an attendant can do to it from the platform.
 import ./alight { Alighting, Halt, is_alighting }
 import ./grid { CarLength, Direction, Door, Rect, Side, car_depth, door_width }
-import ./moves { boarded, is_open, nudged, one_push, pushes }
+import ./moves { boarded, inside, is_clear, is_open, nudged, one_push, pushes, sideways, stands_at }
 import ./push { Push }
-import ./rider { Passenger, Rider, are_apart, has_stated_size, is_legal }
+import ./rider { Passenger, Rider, are_apart, has_stated_size, is_legal, is_rigid }
 import ./spring { has_only_grown, is_settled, spring_back }
 
 pub type Car {
@@ -67,6 +67,21 @@ pub fn Car.board(edit self, passenger: Passenger, spot: Spot, aim: Aim) {
   claim if boarded(old self, passenger, spot, aim) returns after { succeeds and @riders == after }
   claim if boarded(old self, passenger, spot, aim) fails reason { fails reason }
 
+  // Nobody is turned away from a clear doorway, and stepping into one disturbs nobody.
+  claim if aim is :straight and is_clear(old self, passenger, spot) {
+    succeeds and @riders == old @riders + [Rider { passenger, place: inside(passenger, spot) }]
+  }
+
+  // A newcomer who can't squeeze ends up just where they were aimed.
+  claim if succeeds and is_rigid(passenger) {
+    @riders[@riders.size - 1].place
+      == if sideways(aim) is some(direction) {
+        inside(passenger, spot).slid(direction)
+      } else {
+        inside(passenger, spot)
+      }
+  }
+
   kind = passenger.kind
   if not @is_doorway(spot, kind.width) { fail Refusal.out_of_reach }
 
@@ -82,8 +97,17 @@ pub fn Car.board(edit self, passenger: Passenger, spot: Spot, aim: Aim) {
     invariant are_apart(crowd) and every rider in crowd { has_stated_size(rider) }
     invariant every i in 0..newcomer { @floor().contains(crowd[i].place) }
     invariant is_entering(crowd[newcomer], passenger, place, inward, steps, @floor())
+    invariant if is_clear(self, passenger, spot) {
+      crowd[newcomer].place.depth() == kind.depth
+        and every i in 0..newcomer { crowd[i] == @riders[i] }
+    }
 
     crowd = pushed(crowd, @floor(), newcomer, inward)
+  }
+
+  // Without this step, the proof about a clear doorway is a long search.
+  prove if is_clear(self, passenger, spot) {
+    crowd[newcomer].place == inside(passenger, spot) and is_settled(crowd, @floor())
   }
 
   if aim is not :straight {
@@ -103,6 +127,19 @@ pub fn Car.nudge(edit self, spot: Spot, aim: Aim) {
   claim @length == old @length and @open_doors == old @open_doors
   claim if nudged(old self, spot, aim) returns crowd { succeeds and @riders == crowd }
   claim if nudged(old self, spot, aim) fails reason { fails reason }
+
+  // A nudge is never spent on nothing.
+  claim if succeeds { @riders != old @riders }
+
+  // Of those who can't squeeze, the one at the spot goes one cell that way, and so does any other
+  // who moves.
+  claim if succeeds {
+    every i, before in old @riders {
+      if is_rigid(before.passenger) and (stands_at(before, spot) or @riders[i] != before) {
+        @riders[i].place == before.place.slid(sideways(aim) else moves.inward(spot.side))
+      }
+    }
+  }
 
   if not @is_doorway(spot, 1) { fail Refusal.out_of_reach }
 

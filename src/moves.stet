@@ -24,13 +24,24 @@ pub spec fn boarded(car: Car, passenger: Passenger, spot: Spot, aim: Aim) -> [Ri
 }
 
 // Where a passenger starts: at full size, with the floor just ahead of them.
-pub spec fn outside(passenger: Passenger, spot: Spot) -> Rect {
+spec fn outside(passenger: Passenger, spot: Spot) -> Rect {
   require 0 <= spot.column <= 14
 
   (left, right) = (spot.column, spot.column + passenger.kind.width)
   match spot.side {
     :top => Rect { left, right, top: -passenger.kind.depth, bottom: 0 }
     :bottom => Rect { left, right, top: car_depth, bottom: car_depth + passenger.kind.depth }
+  }
+}
+
+// Where a passenger would be at full size, with the door just behind them.
+pub spec fn inside(passenger: Passenger, spot: Spot) -> Rect {
+  require 0 <= spot.column <= 14
+
+  (left, right) = (spot.column, spot.column + passenger.kind.width)
+  match spot.side {
+    :top => Rect { left, right, top: 0, bottom: passenger.kind.depth }
+    :bottom => Rect { left, right, top: car_depth - passenger.kind.depth, bottom: car_depth }
   }
 }
 
@@ -53,6 +64,12 @@ pub spec fn is_open(car: Car, spot: Spot, width: Int) -> Bool {
   0 <= spot.column
     and last < car.length
     and any door in car.open_doors { door.has_cell(spot.column, row) and door.has_cell(last, row) }
+}
+
+// The passenger fits through the door, and nobody is on the floor that they'd step onto.
+pub spec fn is_clear(car: Car, passenger: Passenger, spot: Spot) -> Bool {
+  is_open(car, spot, passenger.kind.width)
+    and every rider in car.riders { not rider.place.overlaps(inside(passenger, spot)) }
 }
 
 // The rider is on the cell of floor that's just inside the spot.

@@ -24,6 +24,19 @@ pub fn Push.outcome(self) -> List<Rider>? {
     every rider in after { has_stated_size(rider) }
   }
 
+  // Someone with free floor ahead moves alone.
+  claim if has_clear_step(self) {
+    result is some(after) and every i, rider in @riders {
+      if rider == @first { gives_way(rider, after[i], @direction, 1) } else { after[i] == rider }
+    }
+  }
+
+  prove every rider in @riders {
+    if has_clear_step(self) { is_in_chain(self, rider) == (rider == @first) }
+  } by {
+    stops_at_gap(self, rider)
+  }
+
   if not @can_slide(@first) and not @first.has_give(@direction) { return none }
   @riders.map(rider => @moved(rider))
 }
@@ -78,6 +91,11 @@ spec fn slides(push: Push, rider: Rider) -> Bool {
         ahead.has_give(push.direction) or slides(push, ahead)
       }
     }
+}
+
+spec fn has_clear_step(push: Push) -> Bool {
+  push.first.place.front(push.direction) < push.floor.front(push.direction)
+    and every ahead in push.riders { not push.first.place.leans_on(ahead.place, push.direction) }
 }
 
 spec fn is_in_chain(push: Push, rider: Rider) -> Bool {
@@ -165,5 +183,18 @@ proof fn slides_if_possible(push: Push, after: [Rider], index: Size) {
         slides_if_possible(push, after, i)
       }
     }
+  }
+}
+
+// A push on someone who leans on nobody reaches nobody else.
+proof fn stops_at_gap(push: Push, rider: Rider) {
+  require has_clear_step(push) and push.riders.has(rider)
+  decreases 16 + rider.place.back(push.direction)
+  claim is_in_chain(push, rider) == (rider == push.first)
+
+  prove every behind in push.riders {
+    if behind.place.leans_on(rider.place, push.direction) { not is_in_chain(push, behind) }
+  } by {
+    stops_at_gap(push, behind)
   }
 }

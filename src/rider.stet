@@ -51,6 +51,10 @@ pub spec fn has_stated_size(rider: Rider) -> Bool {
     and kind.min_depth <= rider.place.bottom - rider.place.top <= kind.depth
 }
 
+pub spec fn is_rigid(passenger: Passenger) -> Bool {
+  passenger.kind is :commuter | :suitcase | :cello | :trunk
+}
+
 pub spec fn are_apart(riders: [Rider]) -> Bool {
   every i in 0..riders.size {
     every j in 0..riders.size { i == j or not riders[i].place.overlaps(riders[j].place) }

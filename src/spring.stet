@@ -8,6 +8,7 @@ pub fn spring_back(riders: [Rider], floor: Rect) -> List<Rider> {
   claim is_legal(result, floor) and is_settled(result, floor)
   claim has_only_grown(riders, result)
   claim result == sprung(riders, floor)
+  claim if is_settled(riders, floor) { result == riders }
 
   var crowd = copy riders
   while find_room(crowd, floor) is some((index, direction)) {
