@@ -4,7 +4,7 @@ import ./grid { CarLength, Direction, Door, Rect, Side, car_depth, door_width }
 import ./moves { boarded, inside, is_clear, is_open, nudged, one_push, pushes, sideways, stands_at }
 import ./push { Push }
 import ./rider { Passenger, Rider, are_apart, has_stated_size, is_legal, is_rigid }
-import ./spring { has_only_grown, is_settled, spring_back }
+import ./spring { has_only_grown, is_settled, spring_back, sprung }
 
 pub type Car {
   pub readonly length: CarLength,
@@ -155,6 +155,7 @@ pub fn Car.nudge(edit self, spot: Spot, aim: Aim) {
 pub fn Car.arrive(edit self, station: Size, open_doors: [Door]) -> Alighting {
   claim is_alighting(Halt { station, length: @length, open_doors }, old @riders, result)
   claim has_only_grown(result.stayers, @riders)
+  claim @riders == sprung(result.stayers, grid.floor_of(@length))
   claim @open_doors == open_doors and @length == old @length
 
   alighting = Halt { station, length: @length, open_doors }.let_off(@riders)

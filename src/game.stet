@@ -1,6 +1,7 @@
 // A trip as the player works it: who is chosen, where the attendant stands, and what can be undone.
 import ./car { Aim, Refusal, Spot }
 import ./line { Line }
+import ./moves { boarded, nudged }
 import ./rider { Passenger, Rider }
 import ./trip { OutOfPushes, Trip }
 import ./walk_off { Scene }
@@ -78,6 +79,13 @@ pub fn Game.cycle_spot(edit self, step: Int) {
 }
 
 pub fn Game.push(edit self, aim: Aim) {
+  spec has_time = not (old @trip).is_over() and old @trip.pushes_left > 0
+  claim if not has_time { @trip == old @trip }
+  claim if has_time and chosen_move(old self, aim) returns after { @trip.car.riders == after }
+  claim if has_time and chosen_move(old self, aim) fails refusal {
+    @trip == old @trip and @outcome == :refused(refusal)
+  }
+
   if @trip.is_over() { return }
   before = @trip
   {
@@ -101,6 +109,15 @@ pub fn Game.push(edit self, aim: Aim) {
 
   @outcome = :pushed(jostled)
   @past.push(before)
+}
+
+// Where a push from the attendant's spot leaves everyone. With empty hands, it's a nudge.
+spec fn chosen_move(game: Game, aim: Aim) -> [Rider] fails Refusal {
+  if game.choice is some(who) and game.trip.waiting.get(who) is some(passenger) {
+    boarded(game.trip.car, passenger, game.spot, aim)
+  } else {
+    nudged(game.trip.car, game.spot, aim)
+  }
 }
 
 pub fn Game.close_doors(edit self) {

@@ -1,9 +1,11 @@
 // One run along a line, and its score.
 import ./alight { Alighting, Halt, is_alighting }
-import ./car { Aim, Car, Spot }
+import ./car { Aim, Car, Refusal, Spot }
 import ./grid { Door }
 import ./line { Line }
+import ./moves { boarded, nudged }
 import ./rider { Passenger, Rider }
+import ./spring { sprung }
 
 // A missed stop costs this many times the rider's fare, so it's worse than leaving them behind.
 pub const miss_factor = 2
@@ -20,6 +22,11 @@ pub type Trip {
 }
   claim @station < @line.stations.size
   claim @pushes_left <= @line.stations[@station].pushes
+  claim @car.length == @line.length
+  claim every door: Door {
+    @car.open_doors.has(door)
+      == (@line.doors.has(door) and @line.stations[@station].sides.has(door.side))
+  }
 
 pub type OutOfPushes {}
 
@@ -52,6 +59,15 @@ pub fn Trip.board(edit self, who: Size, spot: Spot, aim: Aim) {
       and @pushes_left == old @pushes_left - 1
   }
 
+  spec passenger = (old @waiting)[who]
+  claim if old @pushes_left > 0 and boarded(old @car, passenger, spot, aim) returns after {
+    succeeds and @car.riders == after
+  }
+
+  claim if old @pushes_left > 0 and boarded(old @car, passenger, spot, aim) fails reason {
+    fails Refusal(given) and given == reason
+  }
+
   if @pushes_left == 0 { fail OutOfPushes {} }
   @car.board(@waiting[who], spot, aim)
   @carried.push(@waiting.remove(who))
@@ -62,7 +78,14 @@ pub fn Trip.nudge(edit self, spot: Spot, aim: Aim) {
   claim if fails { self == old self }
   claim (fails OutOfPushes) == (old @pushes_left == 0)
   claim if succeeds { @pushes_left == old @pushes_left - 1 }
-  claim @score() == (old self).score()
+  claim @score() == (old self).score() and @waiting == old @waiting
+  claim if old @pushes_left > 0 and nudged(old @car, spot, aim) returns after {
+    succeeds and @car.riders == after
+  }
+
+  claim if old @pushes_left > 0 and nudged(old @car, spot, aim) fails reason {
+    fails Refusal(given) and given == reason
+  }
 
   if @pushes_left == 0 { fail OutOfPushes {} }
   @car.nudge(spot, aim)
@@ -88,6 +111,8 @@ pub fn Trip.depart(edit self) -> Alighting {
     old @car.riders,
     result,
   )
+
+  claim @car.riders == sprung(result.stayers, @car.floor())
 
   // The only points lost are for riders who are still aboard at their own stop.
   claim @score()
