@@ -23,13 +23,16 @@ The brief leaves these open. Each is decided as it says here.
 ## Other rules
 - A coat squeezes only when it can't slide, and the push stops there. So the coat at the far end of
   a chain squeezes first.
-- A rider boards at full size, and is pushed straight in until wholly inside. A step to the side
-  comes after that, and if it's blocked they don't board at all.
+- A rider starts outside at full size, and is pushed straight in until wholly inside. A step to the
+  side is one more push after that. If any of those pushes jams, they don't board at all.
+- A puffer coat, the only kind that gets narrower, takes a blocked step to the side by squeezing,
+  and so still boards. It then springs back in its turn, after the coats that boarded earlier. Any
+  other kind whose step to the side is blocked is refused.
 - Nobody is pushed out of the car, even through an open door.
 - Coats spring back after a whole move, or after the last rider has got off, and push nobody. The
   one who boarded first gets a disputed cell, and tries left, right, up and down in that order.
-- Each station allows a push for everyone waiting, and two more. A refused push is free. A nudge that
-  would only dent a coat is refused.
+- Each station allows a push for everyone waiting, and two more. A refused push is free. A nudge is
+  refused if everyone would be just as they were once coats had sprung back.
 - Whoever is still waiting when the doors close is left behind, and earns and costs nothing.
 - Both sides open at the last station, but a rider who is jammed in there has still missed their
   stop.

@@ -55,8 +55,8 @@ pub fn Car.spots(self, width: Size) -> List<Spot> {
   spots
 }
 
-// Pushes the passenger straight in through the door, and then one cell to the side if the aim says
-// so. If any of that can't be done, none of it is.
+// Pushes the passenger straight in through the door, and then once to the side if the aim says so.
+// Their coat may take a push by squeezing. If any of the pushes jams, none is made.
 pub fn Car.board(edit self, passenger: Passenger, spot: Spot, aim: Aim) {
   claim if fails { self == old self }
   claim if succeeds { (old self).is_doorway(spot, passenger.kind.width) }
@@ -71,6 +71,9 @@ pub fn Car.board(edit self, passenger: Passenger, spot: Spot, aim: Aim) {
   claim if aim is :straight and is_clear(old self, passenger, spot) {
     succeeds and @riders == old @riders + [Rider { passenger, place: inside(passenger, spot) }]
   }
+
+  // A puffer coat that gets in can always take the push to the side, if only by squeezing.
+  claim if passenger.kind is :puffer { never fails :no_room_to_side }
 
   // A newcomer who can't squeeze ends up just where they were aimed.
   claim if succeeds and is_rigid(passenger) {

@@ -53,6 +53,22 @@ test "if the step to the side is blocked, the step in is taken back" {
   expect car == before
 }
 
+test "a puffer coat takes a blocked step to the side by squeezing, and nobody else can" {
+  rows = ".... .... .... a..b"
+  aim = each(Aim.left, :right)
+  expect after_boarding(rows, :puffer, below(1), aim) == ".... .... .NN. aNNb"
+
+  kind = each(Kind.commuter, :parka, :suitcase, :cello, :trunk)
+  column = if aim is :left { 1 } else { 3 - kind.width }
+  expect after_boarding(rows, kind, below(column), aim) fails :no_room_to_side
+}
+
+test "an earlier coat takes the room that a blocked puffer coat gives up" {
+  rows = ".... .... ...P a.bP"
+  expect after_boarding(rows, :puffer, below(1), :straight) == ".... ..b. .NNP aNNP"
+  expect after_boarding(rows, :puffer, below(1), :left) == ".... ..b. .NPP aNPP"
+}
+
 test "a rider has to fit within an open door" {
   expect after_boarding(empty, :commuter, below(each(-1, 0, 3, 4)), :straight) fails :out_of_reach
   expect after_boarding(empty, :suitcase, below(2), :straight) fails :out_of_reach
@@ -78,6 +94,10 @@ test "a coat springs back when its neighbor is nudged away" {
 
 test "a nudge that only dents a coat is refused" {
   expect after_nudge(".... .... PP.. PP..", below(1), :left) fails :springs_back
+}
+
+test "a dent counts as a nudge if an earlier coat takes the room" {
+  expect after_nudge(".... .... PQQ. PQQa", below(1), :right) == ".... .... PPQ. PPQa"
 }
 
 // Returns the letters of those who get off by the bottom door at station 1, in the order that they

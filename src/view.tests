@@ -36,6 +36,15 @@ test "the screen says why nobody moved" {
   expect screen_after("0w").contains("Nobody is standing")
 }
 
+fn first_snow_after(keys: Str) -> Text { screen_after_all("2{keys}") }
+
+test "a puffer coat that's blocked at its side boards anyway, and a parka doesn't" {
+  expect first_snow_after("1a1a") == first_snow_after("1a1w")
+  expect first_snow_after("1a1a").contains("Score 20 of")
+  expect first_snow_after("1a2a").contains("not to that side, so nobody moves")
+  expect first_snow_after("1a2a").contains("Score 10 of")
+}
+
 test "a rider who is walled in is marked before the train leaves, and then costs points" {
   walled_in = "5a1w1w1w1w"
   expect screen_after(walled_in).contains("!B!")
