@@ -9,6 +9,8 @@ The brief leaves these open. Each is decided as it says here.
   in on the way out. Nobody turns sideways, and nobody pushes on the way out.
 - **Does a rider who is carried past several stations cost points at each?** No, only at their own
   stop. They get off at the first later one where they can.
+- **Does a rider get off if a push frees them while the train is still at their stop?** No. Riders
+  leave only as the train arrives, so that stop stays missed.
 
 ## Rules that must always hold
 1. A push moves its whole chain or moves nobody, and it never moves anyone outside the chain.
@@ -16,8 +18,9 @@ The brief leaves these open. Each is decided as it says here.
 3. Nobody stands on anybody else or in a wall, and nobody vanishes from the car.
 4. A squeezed coat springs back as soon as there's room beside it.
 5. I can only push at an open doorway.
-6. A rider gets off if, and only if, their stop has come and a wide enough path leads to an open
-   door once those ahead have left.
+6. As the train arrives, a rider gets off if, and only if, their stop has come and a wide enough
+   path leads all the way to an open door once those ahead have left. Nobody gets off at any other
+   time, even if a later push at that station clears their way.
 7. I score once for everyone I carry, and lose points only for a stop that was really missed.
 
 ## Other rules

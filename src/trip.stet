@@ -1,6 +1,6 @@
 // One run along a line, and its score.
 import ./alight { Alighting, Halt, is_alighting }
-import ./car { Aim, Car, Refusal, Spot }
+import ./car { Aim, Car, Refusal, Spot, keeps_passengers }
 import ./grid { Door }
 import ./line { Line }
 import ./moves { boarded, nudged }
@@ -26,6 +26,13 @@ pub type Trip {
   claim every door: Door {
     @car.open_doors.has(door)
       == (@line.doors.has(door) and @line.stations[@station].sides.has(door.side))
+  }
+  // Riders get off, and stops are missed, only as the train arrives.
+  claim every method except [depart] {
+    keeps_passengers(old @car.riders, @car.riders)
+      and @missed == old @missed
+      and @station == old @station
+      and @line == old @line
   }
 
 pub type OutOfPushes {}

@@ -45,6 +45,18 @@ test "a puffer coat that's blocked at its side boards anyway, and a parka doesn'
   expect first_snow_after("1a2a").contains("Score 10 of")
 }
 
+test "a rider who is freed at their stop stays aboard, and gets off at the next station" {
+  var app = App.new(), session = ui.Session.new((80, 24))
+  session.send_keys("21a1w\r0w")
+  screen = render(edit session, edit app)
+  expect screen.contains("[Birch Hill ↓]") and screen.contains("Score 0 of")
+  expect screen.contains("║╰ B ╯               ║") and screen.contains("╚════╡          ╞════╝")
+
+  session.send_keys("\r")
+  expect render(edit session, edit app).contains("Score 0 of")
+  expect app.game().trip.car.riders.is_empty()
+}
+
 test "a rider who is walled in is marked before the train leaves, and then costs points" {
   walled_in = "5a1w1w1w1w"
   expect screen_after(walled_in).contains("!B!")
