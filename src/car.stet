@@ -58,6 +58,8 @@ pub fn Car.spots(self, width: Size) -> List<Spot> {
 // Pushes the passenger straight in through the door, and then once to the side if the aim says so.
 // Their coat may take a push by squeezing. If any of the pushes jams, none is made.
 pub fn Car.board(edit self, passenger: Passenger, spot: Spot, aim: Aim) {
+  claim terminates
+  claim never panics except ["deep recursion"]
   claim if fails { self == old self }
   claim if succeeds { (old self).is_doorway(spot, passenger.kind.width) }
   claim if succeeds { @riders.size == old @riders.size + 1 }
@@ -124,6 +126,8 @@ pub fn Car.board(edit self, passenger: Passenger, spot: Spot, aim: Aim) {
 
 // Pushes whoever stands in the doorway at that spot by one cell.
 pub fn Car.nudge(edit self, spot: Spot, aim: Aim) {
+  claim terminates
+  claim never panics except ["deep recursion"]
   claim if fails { self == old self }
   claim if succeeds { (old self).is_doorway(spot, 1) }
   claim @riders.size == old @riders.size and keeps_passengers(old @riders, @riders)
@@ -156,6 +160,8 @@ pub fn Car.nudge(edit self, spot: Spot, aim: Aim) {
 
 // Opens those doors at a station, and lets people off. Coats spring back once the last has left.
 pub fn Car.arrive(edit self, station: Size, open_doors: [Door]) -> Alighting {
+  claim terminates
+  claim never panics
   claim is_alighting(Halt { station, length: @length, open_doors }, old @riders, result)
   claim has_only_grown(result.stayers, @riders)
   claim @riders == sprung(result.stayers, grid.floor_of(@length))

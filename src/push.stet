@@ -53,6 +53,7 @@ fn Push.moved(self, rider: Rider) -> Rider {
 }
 
 fn Push.can_slide(self, rider: Rider) -> Bool {
+  decreases 16 - rider.place.back(@direction)
   claim result == slides(self, rider)
 
   if rider.place.front(@direction) >= @floor.front(@direction) { return false }
@@ -66,6 +67,7 @@ fn Push.can_slide(self, rider: Rider) -> Bool {
 }
 
 fn Push.reaches(self, rider: Rider) -> Bool {
+  decreases 16 + rider.place.back(@direction)
   claim result == is_in_chain(self, rider)
 
   if rider == @first { return true }

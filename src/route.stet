@@ -15,7 +15,10 @@ pub fn Walker.way_out(self) -> List<Rect>? {
     places.filter(place => @rider.place.contains(place)).map(start => [start])
   var unseen = places.filter(place => not @rider.place.contains(place))
   var next = 0
+  proof counts_add_up(places, place => @rider.place.contains(place))
   while next < routes.size {
+    decreases places.size - next
+    invariant routes.size + unseen.size == places.size
     invariant 0 <= next <= routes.size and every route in routes { is_walk(self, route) }
     invariant every place in unseen { can_stand(self, place) }
     invariant is_explored(self, routes, next, unseen)
@@ -24,8 +27,13 @@ pub fn Walker.way_out(self) -> List<Rect>? {
     here = route[route.size - 1]
     if @open_doors.any(door => door.admits(here)) { return route }
 
+    spec before = unseen
     routes.append(unseen.filter(place => place.is_one_step_from(here)).map(step => route + [step]))
     unseen.retain(place => not place.is_one_step_from(here))
+    proof counts_add_up(before, place => place.is_one_step_from(here))
+    prove unseen.size == before.count(place => not place.is_one_step_from(here))
+    prove routes.size
+      == places.size - before.size + before.count(place => place.is_one_step_from(here))
     next += 1
   }
 
@@ -121,4 +129,9 @@ proof fn stays_in_explored(
   claim any route in routes { route[route.size - 1] == walk[step] }
 
   if step > 0 { stays_in_explored(walker, routes, unseen, walk, step - 1) }
+}
+
+// Splitting the places loses none and repeats none, so the search has to run out of them.
+proof fn counts_add_up(places: [Rect], is_picked: fn(Rect) -> Bool) {
+  claim places.count(is_picked) + places.count(place => not is_picked(place)) == places.size
 }

@@ -12,6 +12,7 @@ pub fn spring_back(riders: [Rider], floor: Rect) -> List<Rider> {
 
   var crowd = copy riders
   while find_room(crowd, floor) is some((index, direction)) {
+    decreases crowd.sum(rider => squeeze_of(rider))
     invariant is_legal(crowd, floor) and has_only_grown(riders, crowd)
     invariant sprung(crowd, floor) == sprung(riders, floor)
 
