@@ -24,6 +24,11 @@ pub fn Line.full_score(self) -> Int {
 
 // Three stars for a perfect run, two for three quarters of its score, and one for half.
 pub fn Line.stars(self, score: Int) -> Size {
+  claim result <= 3
+  claim (result >= 1) == (2 * score >= @full_score())
+  claim (result >= 2) == (4 * score >= 3 * @full_score())
+  claim (result == 3) == (score >= @full_score())
+
   full = @full_score()
   if score >= full {
     3

@@ -118,3 +118,8 @@ test "each station allows its own pushes, however many were left at the one befo
     _ = run.depart()
   }
 }
+
+test "exactly three quarters of the full score earns two stars" {
+  route = Line { ..all[0], stations: [station("A", :bottom, "trunk:B"), terminus("B")] }
+  expect [19, 20, 29, 30, 39, 40].map(score => route.stars(score)) == [0, 1, 1, 2, 2, 3]
+}

@@ -75,6 +75,9 @@ claim every rider: Rider {
   }
 }
 
+// A rider is worth ten points for each cell of their smallest size.
+claim every kind: Kind { kind.fare == 10 * kind.min_width * kind.min_depth }
+
 // Everyone needs a cell to themselves, and the longest car has 56.
 pub proof fn fits_in_car(riders: [Rider], length: grid.CarLength) {
   require is_legal(riders, grid.floor_of(length))
