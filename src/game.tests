@@ -82,3 +82,22 @@ test "undo goes all the way back through a long game" {
     expect game.trip == expected
   }
 }
+
+test "the attendant keeps to their wall when both sides are open" {
+  var both_sides = copy lines.all[1]
+  both_sides.stations[0].sides = [:top, :bottom]
+  var game = Game.new(both_sides)
+  game.cycle_spot(each(0..4))
+  side = game.spot.side
+  game.choose(1)
+  expect game.spot == Spot { side, column: 1 }
+}
+
+test "nothing more happens at the end of the line" {
+  var game = first_snow()
+  for _ in 0..3 { game.close_doors() }
+  ended = game
+  game.push(:straight)
+  game.close_doors()
+  expect game == ended and game.trip.stuck_next().is_empty()
+}

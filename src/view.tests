@@ -1,7 +1,9 @@
 // A Session runs the view with no terminal.
 import ./solutions { perfect_runs }
 
+const up = "\x1b[A"
 const right = "\x1b[C"
+const left = "\x1b[D"
 const escape = "\x1b"
 const back_tab = "\x1b[Z"
 
@@ -82,6 +84,14 @@ test "the menu states each size, and a line that's left is picked up again" {
   expect screen_after("a{escape}2w{escape}1") == screen_after("a")
 }
 
+test "each kind has its stated size" {
+  rows = screen_after_all("").lines().map(row => "{row.trim()}")
+  expect rows[8..10] == [
+    "Commuter     Puffer coat  Parka        Suitcase     Cello        Trunk",
+    "1×1 rigid    2×2 → 1×1    2×2 → 2×1    2×1 rigid    1×2 rigid    2×2 rigid",
+  ]
+}
+
 test "the end of the line gives a tally, and the menu keeps the best score" {
   run = "www\r\r\r"
   expect screen_after(run).contains("Carried: 3    Missed stops: 0    Left on a platform: 10")
@@ -136,8 +146,8 @@ const every_key: List<Text> = [
   "\r",
   "\t",
   right,
-  "\x1b[D",
-  "\x1b[A",
+  left,
+  up,
   escape,
 ]
 
@@ -167,4 +177,32 @@ test "riders walk off a cell at a time, and a key cuts that short" {
   expect render(edit session, edit app).contains("╚════╡╭^o^╮     ╞════╝")
   session.advance(step_time)
   expect render(edit session, edit app) == screen_after("5a\rx")
+}
+
+test "the left arrow goes back along the doors, and clears a refusal" {
+  expect screen_after_all("4{right}{left}") == screen_after_all("4")
+  expect screen_after("aa{left}") == screen_after("a{right}")
+  expect screen_after("aa{left}").contains("Nobody would be stuck at Bank.")
+}
+
+test "the menu wraps around, ignores a number with no line, and offers the next line after a run" {
+  expect screen_after_all("{up}\r") == screen_after_all("5")
+  expect screen_after_all(each("0", "6")) == screen_after_all("")
+  expect screen_after("\r\r\r\r\r") == screen_after_all("2")
+}
+
+test "the screen marks the station, the attendant's spot and the key for each rider" {
+  rows = first_snow_after("\r2").lines().map(row => "{row.trim_end()}")
+  expect rows[1..3] == [
+    "  Aspen ↓ ──[Birch Hill ↓]── Cold Spring ↑ ── Deer Park ↑↓",
+    "             ▲ here          DDDDD",
+  ]
+
+  expect rows[13..15] == [
+    "                             ╚════╡          ╞════╝",
+    "                                   ◀ ▲▲▲▲▲▲ ▶",
+  ]
+
+  expect rows[19..21]
+    == [" nudge ╰ C ╯ (~~ D ~~~) ╰ D ╯ ╰ D ╯ ╰ C ╯", "   0     1      [2]       3     4     5"]
 }
