@@ -5,6 +5,9 @@ const top_door = Door { side: :top, left: 1 }
 const bottom_door = Door { side: :bottom, left: 1 }
 
 fn car_of(crowd: sketch.Sketch) -> Car {
+  proved require is_legal(crowd.riders, grid.floor_of(crowd.length))
+  proved require is_settled(crowd.riders, grid.floor_of(crowd.length))
+
   Car { length: crowd.length, open_doors: [top_door, bottom_door], riders: crowd.riders }
 }
 
