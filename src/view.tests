@@ -36,6 +36,15 @@ test "the screen says why nobody moved" {
   expect screen_after("aa").contains("not to that side, so nobody moves")
   expect screen_after("wwwww").contains("The crowd can't give that way")
   expect screen_after("0w").contains("Nobody is standing")
+  expect first_snow_after("2a0a").contains("The coat just springs back.")
+}
+
+test "the ninth push is refused where six were waiting" {
+  // One rider boards, and is nudged to and fro across the doorway.
+  eight_pushes = "w0d" + "{right}a{left}d".repeat(3)
+  expect screen_after(eight_pushes).contains(" 0 pushes left")
+  expect not screen_after(eight_pushes).contains("No time")
+  expect screen_after("{eight_pushes}2w").contains("No time for another push.")
 }
 
 fn first_snow_after(keys: Str) -> Text { screen_after_all("2{keys}") }
