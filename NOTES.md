@@ -34,8 +34,9 @@ The brief leaves these open. Each is decided as it says here.
 - Nobody is pushed out of the car, even through an open door.
 - Coats spring back after a whole move, or after the last rider has got off, and push nobody. The
   one who boarded first gets a disputed cell, and tries left, right, up and down in that order.
-- Each station allows a push for everyone waiting, and two more. A refused push is free. A nudge is
-  refused if everyone would be just as they were once coats had sprung back.
+- Each station but the last allows a push for everyone waiting, and two more. Unused pushes don't
+  carry over, and a refused push is free.
+- A nudge is refused if everyone would be just as they were once coats had sprung back.
 - Whoever is still waiting when the doors close is left behind, and earns and costs nothing.
 - Both sides open at the last station, but a rider who is jammed in there has still missed their
   stop.

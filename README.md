@@ -34,24 +34,43 @@ there. You score a rider's points when they board, and lose twice that if they m
 These hold for every crowd, in any call that returns.
 
 - A push of one cell moves or squeezes everyone in its chain, and nobody else. It jams only if the
-  crowd has no legal way to take it. A boarding or a nudge that's refused changes nothing.
+  crowd has no legal way to take that one push.
+- Boarding is a push on the newcomer for each cell of their depth, and then one to the side if
+  that's the aim. A nudge is one push on whoever stands at the spot. Everyone ends up just where
+  those pushes leave them, once coats have sprung back.
+- A move is refused only if the line has ended, no pushes are left, the spot isn't in an open door
+  that's wide enough, one of its pushes jams, or a nudge finds nobody or would change nothing. A
+  refused move changes nothing in the trip.
+- Those who can't squeeze go just where they're aimed. Boarding straight into a clear doorway never
+  jams, and disturbs nobody. A puffer coat is never refused for its step to the side.
 - Nobody is ever below their stated size, on top of someone else or in a wall, and luggage keeps its
   shape. No push loses a rider or changes their stop.
-- After every move and every stop, no coat is still squeezed beside free room.
-- A rider gets off only if their stop has come and a wide enough path leads to an open door, once
-  those ahead have left. Anyone whose stop has come and who stays aboard had no such path.
-- Boarding adds that rider's points. The only points lost are twice those of each rider who is
-  still aboard at their own stop.
+- After every move and every stop, no coat is still squeezed beside free room. The coat that boarded
+  first grows first, and tries left, right, up and down in that order.
+- As the train arrives, a rider gets off only if their stop has come and a wide enough path leads
+  right up to an open door, once those ahead have left. Anyone whose stop has come and who stays
+  aboard had no such path at that moment. No boarding or nudge lets anyone off.
+- Boarding adds that rider's points, which are ten for each cell of their smallest size. The only
+  points lost are twice those of each rider who is still aboard at their own stop. Stars begin at
+  half, three quarters and all of a line's full score.
+- On the five lines, each station but the last allows a push for everyone waiting, and two more.
+  Each boarding or nudge uses one, and none carries over.
+- Undo takes back every change to the trip, one at a time, however many there have been.
+
+The car's part of a boarding, a nudge or an arrival is also proved to end, and not to panic. That
+leaves out running out of memory, or of stack while a push follows its chain. Elsewhere, indexes and
+arithmetic that the compiler can't prove safe are checked at run time.
 
 ## What's only tested
-- That boarding and nudging make the right pushes, on the right rider, and what counts as an open
-  doorway for pushing or for getting off. Also that a nudge which only dents a coat is refused.
-- The table of sizes and points, and that each line has a perfect run.
-- The keys, the screen, the warning about who would be stuck, undo and the stars.
+- Which key does what, and which rider and spot it chooses. The proofs of a move begin once those
+  are chosen.
+- The screens, the warning about who would be stuck, the riders' walk off and the best scores.
+- The table of sizes, adding up a line's full score, and that each line has a perfect run.
 
-Indexes and arithmetic that the compiler can't prove safe are checked at run time.
+Colors aren't checked at all.
 
 ## The code
 The rules know nothing about the screen. In src/, push, spring, route and alight each have one rule,
-car puts them together, trip keeps the score, and lines has the puzzles. game and app hold the state
-of the interface, view has the keys, and the rest draw.
+car puts them together, trip keeps the score, and lines has the puzzles. moves says what boarding
+and nudging have to do, for the claims alone. game and app hold the state of the interface, view has
+the keys, and the rest draw.
