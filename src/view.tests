@@ -215,3 +215,24 @@ test "the screen marks the station, the attendant's spot and the key for each ri
   expect rows[19..21]
     == [" nudge ╰ C ╯ (~~ D ~~~) ╰ D ╯ ╰ D ╯ ╰ C ╯", "   0     1      [2]       3     4     5"]
 }
+
+test "Q quits from a window that's too small, even if the help was open" {
+  var app = App.new(), session = ui.Session.new((80, 24))
+  session.send_keys("?")
+  _ = render(edit session, edit app)
+  session.resize((79, 24))
+  expect render(edit session, edit app).contains("or press Q")
+  session.send_keys(each("q", "Q"))
+  _ = render(edit session, edit app)
+  expect session.has_quit()
+}
+
+test "Enter doesn't run a line behind the notice about a small window" {
+  var app = App.new(), session = ui.Session.new((80, 23))
+  session.send_keys("\r\r\r\r")
+  expect render(edit session, edit app).contains("Enlarge the window")
+  session.resize((80, 24))
+  expect render(edit session, edit app) == screen_after_all("")
+  session.send_keys("1w")
+  expect render(edit session, edit app) == screen_after("w")
+}
