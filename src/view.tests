@@ -236,3 +236,17 @@ test "Enter doesn't run a line behind the notice about a small window" {
   session.send_keys("1w")
   expect render(edit session, edit app) == screen_after("w")
 }
+
+test "whatever was on the screen, no key changes it while it's hidden" (choices: List<u8>) {
+  var app = App.new(), session = ui.Session.new((80, 24))
+  for choice in choices.first_items(20) { session.send_keys(every_key[choice % every_key.size]) }
+  _ = render(edit session, edit app)
+
+  before = app
+  session.resize(each((79, 24), (80, 23), (1, 1)))
+  for key in every_key {
+    session.send_keys(key)
+    _ = render(edit session, edit app)
+    expect app == before
+  }
+}
