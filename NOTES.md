@@ -45,3 +45,4 @@ The brief leaves these open. Each is decided as it says here.
 - Undo has no limit, and takes back a departure or a restart too. Each line keeps its game and its
   best finished score until the program ends.
 - A key that's pressed while riders walk off skips the rest of that, and then does its usual job.
+- In a window that's smaller than 80×24, the game waits as it is, and of its keys only Q works.

@@ -13,6 +13,19 @@ const step_time = 90ms
 
 // This runs again after every key or timer, so it changes the state only inside a handler.
 pub fn show(edit app: App) {
+  ui.with_size((columns, rows) => {
+    if columns < page.columns or rows < page.rows { ask_for_room() } else { show_page(edit app) }
+  })
+}
+
+// The game waits as it is, until the player can see it again.
+fn ask_for_room() {
+  ui.label("The game needs {page.columns}×{page.rows}.", style: page.bold)
+  ui.label("Enlarge the window, or press Q.")
+  if ui.is_pressed(:char('q')) or ui.is_pressed(:char('Q')) { ui.quit() }
+}
+
+fn show_page(edit app: App) {
   ui.intercept_keys(event => {
     :key(key, mods) = event else return false
     if mods is :shift and key is :tab { handle_key(edit app, :up) }
@@ -80,12 +93,6 @@ fn handle_game_key(edit game: Game, key: Key) {
 }
 
 fn draw(edit frame: Frame, app: App) {
-  if frame.columns < page.columns or frame.rows < page.rows {
-    frame.put(0, 0, "The game needs {page.columns}×{page.rows}.", page.bold)
-    frame.put(0, 1, "Enlarge the window, or press Q.", page.plain)
-    return
-  }
-
   var sheet = Frame.new((page.columns, page.rows))
   match app.screen {
     _ if app.is_help_open => help_screen.draw(edit sheet)
