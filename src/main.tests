@@ -2,6 +2,7 @@
 import sockets { FakeSignals }
 import system { FakeEnv, FakeLog, FakeStdin, FakeStdout }
 import unix { FakeTerminal }
+import extra/tui
 
 with Env = FakeEnv.new(),
   Log = FakeLog.new(),
@@ -34,4 +35,22 @@ test "the terminal is put back after SIGTERM" {
 test "it says so if there's no terminal" {
   Terminal.attached = false
   expect main() == 1 and Log.lines.any(line => line.contains("can't use the terminal"))
+}
+
+// Runs the program, types the keys `gap` apart, and returns what it showed just before it quit.
+fn screen_after(keys: [Str], gap: Duration) -> Text {
+  start = Stdout.out.size
+  for index, key in keys { Stdin.after(1s + gap * index, key) }
+  Stdin.after(2s + gap * keys.size, "q")
+  expect main() == 0
+
+  (until_screen_closes, _) = Stdout.out[start..].cut_bytes("\x1b[?1049l")
+  var screen = tui.Pane.new(80, 24, 0)
+  _ = screen.push(until_screen_closes)
+  screen.frame(0).text()
+}
+
+test "Esc goes back to the lines even if a number comes right behind it" {
+  run_as_written()  // A key that's lost or late would make it another test.
+  expect screen_after(["1", "\x1b", "2"], 10ms).contains("Waiting at Aspen")
 }
