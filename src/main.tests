@@ -54,3 +54,11 @@ test "Esc goes back to the lines even if a number comes right behind it" {
   run_as_written()  // A key that's lost or late would make it another test.
   expect screen_after(["1", "\x1b", "2"], 10ms).contains("Waiting at Aspen")
 }
+
+const some_keys: [Str; 7] = ["\x1b", "\x1b[B", "\x1b[Z", "\r", "\x7f", "2", "D"]
+
+test "two keys do the same however fast they come" {
+  run_as_written()  // A key that's lost or late would make it another test.
+  keys = ["1w", each(some_keys), each(some_keys)]
+  expect screen_after(keys, 1ms) == screen_after(keys, 1s)
+}
