@@ -46,3 +46,5 @@ The brief leaves these open. Each is decided as it says here.
   best finished score until the program ends.
 - A key that's pressed while riders walk off skips the rest of that, and then does its usual job.
 - In a window that's smaller than 80×24, the game waits as it is, and of its keys only Q works.
+- Esc counts however soon the next key follows. So Alt and a letter, which a terminal sends in the
+  same way, is Esc and then that letter.
