@@ -250,3 +250,7 @@ test "whatever was on the screen, no key changes it while it's hidden" (choices:
     expect app == before
   }
 }
+
+test "Backspace undoes on a terminal that sends it as Ctrl-H" {
+  expect screen_after("a\x08") == screen_after("")
+}
