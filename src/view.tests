@@ -254,3 +254,31 @@ test "whatever was on the screen, no key changes it while it's hidden" (choices:
 test "Backspace undoes on a terminal that sends it as Ctrl-H" {
   expect screen_after("a\x08") == screen_after("")
 }
+
+fn game_after(keys: Str) -> Game {
+  var app = App.new(), session = ui.Session.new((80, 24))
+  session.send_keys(keys, uses_alt: false)
+  _ = render(edit session, edit app)
+  app.game()
+}
+
+// Tries each key at a point in a game where no two jobs have the same effect.
+fn all_do(keys: [Str], job: fn(edit Game)) -> Bool {
+  opening = "5\rw3{right}"
+  var expected = game_after(opening)
+  job(edit expected)
+  keys.all(key => game_after(opening + key) == expected)
+}
+
+test "each key for choosing, moving, pushing and undoing works in every form that terminals send" {
+  expect all_do([up, "\x1bOA", back_tab, "2"], (edit game) => game.choose(1))
+  expect all_do(["\x1b[B", "\x1bOB", "\t", "4"], (edit game) => game.choose(3))
+  expect all_do(["0"], (edit game) => game.choose(none))
+  expect all_do([left, "\x1bOD"], (edit game) => game.cycle_spot(-1))
+  expect all_do([right, "\x1bOC"], (edit game) => game.cycle_spot(1))
+  expect all_do(["w", "W", "s", "S", " "], (edit game) => game.push(:straight))
+  expect all_do(["a", "A"], (edit game) => game.push(:left))
+  expect all_do(["d", "D"], (edit game) => game.push(:right))
+  expect all_do(["u", "U", "\x7f", "\x08"], (edit game) => game.undo())
+  expect all_do(["r", "R"], (edit game) => game.restart())
+}
