@@ -1,6 +1,6 @@
 // Which screen is shown, and what each key does.
 import extra/term_ui as ui
-import extra/tui { Frame, Key }
+import extra/tui { Frame, Key, Mods }
 import ./app { App }
 import ./game { Game }
 import ./game_screen
@@ -28,9 +28,8 @@ fn ask_for_room() {
 fn show_page(edit app: App) {
   ui.intercept_keys(event => {
     :key(key, mods) = event else return false
-    if mods is :shift and key is :tab { handle_key(edit app, :up) }
-    if mods is :plain { handle_key(edit app, without_caps(key)) }
-    mods is :plain | :shift
+    handle_key(edit app, meaning_of(key, mods) else return false)
+    true
   })
 
   if not app.game().replay.is_empty() and ui.every("walk", step_time) {
@@ -40,8 +39,15 @@ fn show_page(edit app: App) {
   ui.canvas((edit frame) => draw(edit frame, app))
 }
 
-fn without_caps(key: Key) -> Key {
-  if key is :char(letter) { :char(letter.lower_ascii()) } else { key }
+// The plain, lowercase key that does the same job, if there is one.
+fn meaning_of(key: Key, mods: Mods) -> Key? {
+  match (key, mods) {
+    (:char(letter), :plain) => :char(letter.lower_ascii())
+    (_, :plain) => key
+    (:tab, :shift) => :up
+    (:char('h'), :ctrl) => :backspace  // Some terminals send it this way.
+    else => none
+  }
 }
 
 fn handle_key(edit app: App, key: Key) {
