@@ -282,3 +282,7 @@ test "each key for choosing, moving, pushing and undoing works in every form tha
   expect all_do(["u", "U", "\x7f", "\x08"], (edit game) => game.undo())
   expect all_do(["r", "R"], (edit game) => game.restart())
 }
+
+test "Shift and an arrow closes the help, as any key does" {
+  expect screen_after("?\x1b[1;2C") == screen_after("")
+}
