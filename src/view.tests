@@ -286,3 +286,16 @@ test "each key for choosing, moving, pushing and undoing works in every form tha
 test "Shift and an arrow closes the help, as any key does" {
   expect screen_after("?\x1b[1;2C") == screen_after("")
 }
+
+test "every key closes the help, and cuts the riders' walk short" (key: Key, mods: Mods) {
+  var app = App.new(), session = ui.Session.new((80, 24))
+  session.send_keys("15a\r")
+  _ = render(edit session, edit app)
+  expect not app.game().replay.is_empty()
+
+  was_help_open = each(false, true)
+  app.is_help_open = was_help_open
+  session.send_event(:key(key, mods))
+  _ = render(edit session, edit app)
+  expect if was_help_open { not app.is_help_open } else { app.game().replay.is_empty() }
+}
