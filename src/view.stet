@@ -28,8 +28,9 @@ fn ask_for_room() {
 fn show_page(edit app: App) {
   ui.intercept_keys(event => {
     :key(key, mods) = event else return false
-    handle_key(edit app, meaning_of(key, mods) else return false)
-    true
+    meaning = meaning_of(key, mods)
+    handle_key(edit app, meaning)
+    meaning is not none  // Ctrl-C and Ctrl-Z have to go on to the event loop.
   })
 
   if not app.game().replay.is_empty() and ui.every("walk", step_time) {
@@ -50,7 +51,7 @@ fn meaning_of(key: Key, mods: Mods) -> Key? {
   }
 }
 
-fn handle_key(edit app: App, key: Key) {
+fn handle_key(edit app: App, meaning: Key?) {
   // The player never has to wait for the replay.
   app.game().skip_replay()
   if app.is_help_open {
@@ -58,6 +59,7 @@ fn handle_key(edit app: App, key: Key) {
     return
   }
 
+  key = meaning else return
   match (app.screen, key) {
     (_, :char('q')) => ui.quit()
     (_, :char('?' | 'h')) => app.is_help_open = true
