@@ -28,6 +28,8 @@ pub type Game {
   claim every method except [undo] {
     @past == if @trip == old @trip { old @past } else { old @past + [old @trip] }
   }
+  // Choosing a rider or a spot, and watching riders walk off, cost nothing and move nobody.
+  claim every method except [push, close_doors, undo, restart] { @trip == old @trip }
 
 pub fn Game.new(line: Line) -> Game {
   claim result.trip == Trip.new(line) and result.past.is_empty()
@@ -81,7 +83,13 @@ pub fn Game.cycle_spot(edit self, step: Int) {
 pub fn Game.push(edit self, aim: Aim) {
   spec has_time = not (old @trip).is_over() and old @trip.pushes_left > 0
   claim if not has_time { @trip == old @trip }
-  claim if has_time and chosen_move(old self, aim) returns after { @trip.car.riders == after }
+  claim if has_time and chosen_move(old self, aim) returns after {
+    @trip.car.riders == after
+      and @trip.station == old @trip.station
+      and @trip.pushes_left == old @trip.pushes_left - 1
+      and @trip.score() == (old @trip).score() + ((old self).chosen()?.kind.fare else 0)
+  }
+
   claim if has_time and chosen_move(old self, aim) fails refusal {
     @trip == old @trip and @outcome == :refused(refusal)
   }
@@ -121,6 +129,8 @@ spec fn chosen_move(game: Game, aim: Aim) -> [Rider] fails Refusal {
 }
 
 pub fn Game.close_doors(edit self) {
+  claim @trip == if (old @trip).is_over() { old @trip } else { departed(old @trip) }
+
   if @trip.is_over() { return }
   missed_before = @trip.missed.size
   @past.push(@trip)
@@ -128,6 +138,12 @@ pub fn Game.close_doors(edit self) {
   @choose_near(0)
   @outcome = :arrived(exits.size, @trip.missed.size - missed_before)
   @replay = walk_off.scenes(exits, @trip.car.open_doors)
+}
+
+spec fn departed(trip: Trip) -> Trip {
+  var next = trip
+  _ = next.depart()
+  next
 }
 
 pub fn Game.advance_replay(edit self) {

@@ -51,7 +51,12 @@ pub fn Trip.score(self) -> Int { fares(@carried) - miss_factor * fares(@missed) 
 
 fn fares(passengers: [Passenger]) -> Int { passengers.sum(passenger => passenger.kind.fare) }
 
-pub fn Trip.is_over(self) -> Bool { @station == @line.stations.size - 1 }
+pub fn Trip.is_over(self) -> Bool {
+  // The game's claims call this too, and let any move be refused once it's true.
+  claim result == (@line.stations.get(@station + 1) is none)
+
+  @station == @line.stations.size - 1
+}
 
 // Boards the passenger at that position in `waiting`.
 pub fn Trip.board(edit self, who: Size, spot: Spot, aim: Aim) {
