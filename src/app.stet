@@ -32,6 +32,18 @@ pub fn App.play(edit self) {
 
 // Goes on to the next station, or from the last one back to the menu.
 pub fn App.proceed(edit self) {
+  // A line's best changes only as a run of it ends, and then only if it's the first or a better
+  // one.
+  claim @entries.size == old @entries.size and every i, before in old @entries {
+    trip = @entries[i].game.trip
+    is_record = before.best is none or (before.best is some(best) and trip.score() > best)
+    if trip.is_over() and not before.game.trip.is_over() and is_record {
+      @entries[i].best == trip.score()
+    } else {
+      @entries[i].best == before.best
+    }
+  }
+
   edit entry = @entries[@selected]
   if entry.game.trip.is_over() {
     @cycle_line(1)

@@ -108,6 +108,16 @@ test "the end of the line gives a tally, and the menu keeps the best score" {
   expect screen_after("{run}\r1\r\r\r\r").contains("☆ ☆ ☆  30 of 130")
 }
 
+test "a better run replaces the best score, and undo leaves it alone" {
+  expect screen_after("w\r\r\rrww\r\r\ruuuuu{escape}").contains("☆ ☆ ☆  20 of 130")
+}
+
+test "choosing a finished line starts it again, and that can be undone" {
+  run = "www\r\r\r"
+  expect screen_after("{run}\r1") == screen_after("")
+  expect screen_after("{run}\r1u") == screen_after("{run}x")
+}
+
 test "every line can be played to three stars from the keyboard, with its queues in view" {
   index = each(0..perfect_runs.size)
   var app = App.new(), session = ui.Session.new((80, 24))
