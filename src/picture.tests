@@ -1,3 +1,4 @@
+import ./lines as subway
 import ./sketch
 
 fn lines_of(frame: Frame) -> List<Text> { frame.text().lines().map(line => "{line.trim_end()}") }
@@ -33,4 +34,12 @@ test "each rider fills their cells, and shows their stop" {
 test "a face shows who is squeezed, jostled or stuck, even without color" {
   expect drawn("aP", :jostled)[0] == "╭O_o╮(>_<)"
   expect drawn("aP", :stuck)[..2] == ["╭T_T╮(T_T)", "╰!B!╯(!B!)"]
+}
+
+test "each stop has a color of its own, which isn't that of its letter" {
+  stops = subway.all[each(0..subway.all.size)].stations.size
+  stop = each(0..stops)
+  other = each(0..stops)
+  expect (stop_style(stop).background == stop_style(other).background) == (stop == other)
+  expect stop_style(stop).background != stop_style(stop).color
 }

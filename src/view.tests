@@ -309,3 +309,13 @@ test "every key closes the help, and cuts the riders' walk short" (key: Key, mod
   _ = render(edit session, edit app)
   expect if was_help_open { not app.is_help_open } else { app.game().replay.is_empty() }
 }
+
+test "each arrival counts its own missed stops, and the tally counts them all" {
+  expect first_snow_after("5w5a2a\r\r").contains("and 1 missed this stop!")
+  expect first_snow_after("5w5a2a\r\r\r").contains("Carried: 3    Missed stops: 2")
+}
+
+test "riders who are jammed in at the last station are marked, and have missed their stop" {
+  screen = screen_after_all("35{right}a3d3{right}d1{right}a1d1a\r3a4{right}w2d\r4{right}w\rx")
+  expect screen.count("!D!") == 3 and screen.contains("Missed stops: 9")
+}
