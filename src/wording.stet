@@ -57,7 +57,7 @@ pub fn status(game: Game) -> Run {
 }
 
 fn forecast(trip: Trip) -> Run {
-  next = trip.line.stations.get(trip.station + 1) else return Run { text: "" }
+  next = trip.line.stations[trip.station + 1]
   stuck = trip.stuck_next().size
   if stuck > 0 {
     text = "{stuck.with_noun("rider", "riders")} would have no way out at {next.name}."
