@@ -11,12 +11,19 @@ The brief leaves these open. Each is decided as it says here.
   stop. They get off at the first later one where they can.
 - **Does a rider get off if a push frees them while the train is still at their stop?** No. Riders
   leave only as the train arrives, so that stop stays missed.
+- **Do coats spring back between one rider's leaving and the next's?** No, only once the last has
+  left. If they sprang back at once, they'd sometimes shut in a rider who now gets off.
+- **Does a coat squeeze across the push, to fit a gap?** No, only along it. So a parka that steps in
+  at full depth is refused a step to the side that it could have taken at its smallest size.
+- **Does everyone get off at the last station?** No. Both sides open, but luggage can jam them, and
+  a rider for that station who is jammed in has still missed their stop.
 
 ## Rules that must always hold
 1. A push moves its whole chain or moves nobody, and it never moves anyone outside the chain.
 2. Nobody is squeezed below their stated size, and luggage never changes shape.
 3. Nobody stands on anybody else or in a wall, and nobody vanishes from the car.
-4. A squeezed coat springs back as soon as there's room beside it.
+4. Once a move is over, or the last rider has got off, no coat stays squeezed if there's room all
+   along its side.
 5. I can only push at an open doorway.
 6. As the train arrives, a rider gets off if, and only if, their stop has come and a wide enough
    path leads all the way to an open door once those ahead have left. Nobody gets off at any other
@@ -36,14 +43,14 @@ The brief leaves these open. Each is decided as it says here.
   one who boarded first gets a disputed cell, and tries left, right, up and down in that order.
 - Each station but the last allows a push for everyone waiting, and two more. Unused pushes don't
   carry over, and a refused push is free.
+- With empty hands, A and D push only to the side, and not in first.
 - A nudge is refused if everyone would be just as they were once coats had sprung back.
 - Whoever is still waiting when the doors close is left behind, and earns and costs nothing.
-- Both sides open at the last station, but a rider who is jammed in there has still missed their
-  stop.
 - A rider is worth ten points for each cell of their smallest size. Half of a line's full score
   earns one star, three quarters two, and all of it three.
 - Undo has no limit, and takes back a departure or a restart too. Each line keeps its game and its
   best finished score until the program ends.
+- Undo puts back the car, the queue, the pushes and the score, but not the chosen rider or spot.
 - A key that's pressed while riders walk off skips the rest of that, and then does its usual job.
 - In a window that's smaller than 80×24, the game waits as it is, and of its keys only Q works.
 - Esc counts however soon the next key follows. So Alt and a letter, which a terminal sends in the

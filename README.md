@@ -55,7 +55,12 @@ These hold for every crowd, in any call that returns.
   half, three quarters and all of a line's full score.
 - On the five lines, each station but the last allows a push for everyone waiting, and two more.
   Each boarding or nudge uses one, and none carries over.
-- Undo takes back every change to the trip, one at a time, however many there have been.
+- Closing the doors takes the train just one station on, and the line ends only at its last one.
+  Choosing a rider or a spot changes nothing in the trip.
+- Within a line's game, undo takes back every change to the trip, one at a time, however many there
+  have been.
+- Going on to a station changes a line's best score just when it ends that line's first run, or a
+  better one.
 
 The car's part of a boarding, a nudge or an arrival is also proved to end, and not to panic. That
 leaves out running out of memory, or of stack while a push follows its chain. Elsewhere, indexes and
@@ -64,10 +69,12 @@ arithmetic that the compiler can't prove safe are checked at run time.
 ## What's only tested
 - Which key does what, and which rider and spot it chooses. The proofs of a move begin once those
   are chosen.
-- The screens, the warning about who would be stuck, the riders' walk off and the best scores.
+- The screens, the warning about who would be stuck, and the riders' walk off.
+- That each line keeps its game, its steps to undo and its best score while you're at the list of
+  lines or on another line.
 - The table of sizes, adding up a line's full score, and that each line has a perfect run.
 
-Colors aren't checked at all.
+Of the colors, only the stops' are checked, and only for being different.
 
 ## The code
 The rules know nothing about the screen. In src/, push, spring, route and alight each have one rule,

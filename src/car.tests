@@ -66,6 +66,11 @@ test "a puffer coat takes a blocked step to the side by squeezing, and nobody el
   expect after_boarding(rows, kind, below(column), aim) fails :no_room_to_side
 }
 
+test "a parka doesn't get shallower to fit a gap at its side" {
+  expect after_boarding(".... .... a... ....", :parka, below(1), :left) fails :no_room_to_side
+  expect after_boarding(".b.. .c.. ad.. ....", :parka, below(1), :left) == ".b.. .c.. ad.. NN.."
+}
+
 test "an earlier coat takes the room that a blocked puffer coat gives up" {
   rows = ".... .... ...P a.bP"
   expect after_boarding(rows, :puffer, below(1), :straight) == ".... ..b. .NNP aNNP"
