@@ -1,22 +1,11 @@
 # Notes
 
 ## Open questions
-The brief leaves these open. Each is decided as it says here.
+The ticket for tips leaves these open. Each is decided as it says here.
 
-- **Is a nudge only part of boarding?** No. The attendant may also nudge someone who already stands
-  in an open doorway, and that uses up a push too.
-- **How wide is "wide enough" for a coat?** Its smallest stated size, since a rider can hug a coat
-  in on the way out. Nobody turns sideways, and nobody pushes on the way out.
-- **Does a rider who is carried past several stations cost points at each?** No, only at their own
-  stop. They get off at the first later one where they can.
-- **Does a rider get off if a push frees them while the train is still at their stop?** No. Riders
-  leave only as the train arrives, so that stop stays missed.
-- **Do coats spring back between one rider's leaving and the next's?** No, only once the last has
-  left. If they sprang back at once, they'd sometimes shut in a rider who now gets off.
-- **Does a coat squeeze across the push, to fit a gap?** No, only along it. So a parka that steps in
-  at full depth is refused a step to the side that it could have taken at its smallest size.
-- **Does everyone get off at the last station?** No. Both sides open, but luggage can jam them, and
-  a rider for that station who is jammed in has still missed their stop.
+- **Is R a step to undo if the player has had a tip, but hasn't moved yet?** Yes. It ends a marked
+  run, so U brings that run back. At the start of an unmarked run, R leaves nothing to undo.
+- **What does L do at the end of the line?** It opens as usual, and says that no stations are left.
 
 ## Rules that must always hold
 1. A push moves its whole chain or moves nobody, and it never moves anyone outside the chain.
@@ -29,8 +18,20 @@ The brief leaves these open. Each is decided as it says here.
    path leads all the way to an open door once those ahead have left. Nobody gets off at any other
    time, even if a later push at that station clears their way.
 7. I score once for everyone I carry, and lose points only for a stop that was really missed.
+8. A tip's step is never refused, and if I follow tips to the end, I score at least what each of
+   them promised.
+9. Asking for a tip or looking down the line moves nobody, and changes neither my pushes, my score
+   nor my steps to undo.
+10. A run that's marked "with tips" never changes my stars or my own best score.
 
 ## Other rules
+- The attendant may nudge someone who already stands in an open doorway, and that uses up a push.
+- A path is wide enough for a coat at its smallest stated size. Nobody turns sideways, and nobody
+  pushes on the way out.
+- A rider who is carried past their stop costs points only there, and gets off at the first later
+  station where they can. A push that frees them at their own stop leaves it missed.
+- Both sides open at the last station, but a rider for it who is jammed in has missed their stop.
+- A coat squeezes only along a push, and never across it to fit a gap.
 - A coat squeezes only when it can't slide, and the push stops there. So the coat at the far end of
   a chain squeezes first.
 - A rider starts outside at full size, and is pushed straight in until wholly inside. A step to the
@@ -51,6 +52,19 @@ The brief leaves these open. Each is decided as it says here.
 - Undo has no limit, and takes back a departure or a restart too. Each line keeps its game and its
   best finished score until the program ends.
 - Undo puts back the car, the queue, the pushes and the score, but not the chosen rider or spot.
+- A tip goes away when the trip changes, the run is restarted, or another rider or spot is chosen.
+  It stays through a refused push, a key that chooses what's already chosen, the help, the look down
+  the line and a visit to another line.
+- G does just what the keys for the tip's step would do. It does nothing with no tip showing, and T
+  does nothing at the end of the line.
+- A tip's promise is kept whether its step is taken by G or by hand. Each line remembers its
+  promises until the program ends, through undo and restarts.
+- A run is marked from its first tip. Undoing a push or a departure keeps the mark, and so does
+  visiting another line. R, or playing a finished line again, begins an unmarked run, and undoing
+  that brings back the earlier run, marked as it was.
+- A score counts as marked or not when the run ends. Undoing that end and asking for a tip doesn't
+  take away a best score that was already earned.
+- Any key closes the look down the line, and does nothing else. Looking doesn't mark the run.
 - A key that's pressed while riders walk off skips the rest of that, and then does its usual job.
 - In a window that's smaller than 80×24, the game waits as it is, and of its keys only Q works.
 - Esc counts however soon the next key follows. So Alt and a letter, which a terminal sends in the
