@@ -4,6 +4,9 @@ import ./lines
 
 pub type Screen = menu | game
 
+// A page that covers the screen until the next key.
+pub type Overlay = help | stations_ahead
+
 // `best` is the highest score of any finished run since the program started.
 pub data Entry { game: Game, best: Int? = none }
 
@@ -11,7 +14,7 @@ pub data App {
   entries: List<Entry>,
   selected: Size = 0,
   screen: Screen = :menu,
-  is_help_open: Bool = false,
+  overlay: Overlay? = none,
 }
 
 pub fn App.new() -> App {

@@ -23,6 +23,7 @@ const keys: List<(Text, Text)> = [
   ("W  S  Space", "Push straight in"),
   ("A  D", "Push in, and then a step to the left or the right"),
   ("Enter", "Close the doors, and go to the next station"),
+  ("L", "Look down the line, at who waits further on"),
   ("U  R", "Undo, or restart the line"),
   ("Esc  Q", "Back to the list of lines, or quit"),
 ]
@@ -31,8 +32,8 @@ pub fn draw(edit frame: Frame) {
   page.put_centered(edit frame, 0, "How to play", page.bold)
   for row, text in rules.lines() { frame.put(1, 2 + row, text, page.plain) }
   for row, (key, action) in keys {
-    frame.put(7, 14 + row, key, page.bold)
-    frame.put(21, 14 + row, action, page.plain)
+    frame.put(7, 13 + row, key, page.bold)
+    frame.put(21, 13 + row, action, page.plain)
   }
 
   page.put_keys(edit frame, [("Any key", "back")])

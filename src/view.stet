@@ -1,6 +1,7 @@
 // Which screen is shown, and what each key does.
 import extra/term_ui as ui
 import extra/tui { Frame, Key, Mods }
+import ./ahead_screen
 import ./app { App }
 import ./game { Game }
 import ./game_screen
@@ -54,18 +55,19 @@ fn meaning_of(key: Key, mods: Mods) -> Key? {
 fn handle_key(edit app: App, meaning: Key?) {
   // The player never has to wait for the replay.
   app.game().skip_replay()
-  if app.is_help_open {
-    app.is_help_open = false
+  if app.overlay is not none {
+    app.overlay = none
     return
   }
 
   key = meaning else return
   match (app.screen, key) {
     (_, :char('q')) => ui.quit()
-    (_, :char('?' | 'h')) => app.is_help_open = true
+    (_, :char('?' | 'h')) => app.overlay = :help
     (:menu, _) => handle_menu_key(edit app, key)
     (:game, :enter) => app.proceed()
     (:game, :escape) => app.screen = :menu
+    (:game, :char('l')) => app.overlay = :stations_ahead
     (:game, _) => handle_game_key(edit app.game(), key)
   }
 }
@@ -102,10 +104,11 @@ fn handle_game_key(edit game: Game, key: Key) {
 
 fn draw(edit frame: Frame, app: App) {
   var sheet = Frame.new((page.columns, page.rows))
-  match app.screen {
-    _ if app.is_help_open => help_screen.draw(edit sheet)
-    :menu => menu_screen.draw(edit sheet, app)
-    :game => game_screen.draw(edit sheet, app.game())
+  match (app.overlay, app.screen) {
+    (some(:help), _) => help_screen.draw(edit sheet)
+    (some(:stations_ahead), _) => ahead_screen.draw(edit sheet, app.game().trip)
+    (none, :menu) => menu_screen.draw(edit sheet, app)
+    (none, :game) => game_screen.draw(edit sheet, app.game())
   }
 
   frame.put_frame((frame.columns - page.columns) / 2, (frame.rows - page.rows) / 2, sheet)

@@ -1,4 +1,5 @@
 // A Session runs the view with no terminal.
+import ./app { Overlay }
 import ./solutions { perfect_runs }
 
 const up = "\x1b[A"
@@ -160,6 +161,7 @@ const every_key: List<Text> = [
   "d",
   "u",
   "r",
+  "l",
   "?",
   "é",
   "\r",
@@ -297,17 +299,18 @@ test "Shift and an arrow closes the help, as any key does" {
   expect screen_after("?\x1b[1;2C") == screen_after("")
 }
 
-test "every key closes the help, and cuts the riders' walk short" (key: Key, mods: Mods) {
+test "every key closes the help or the look ahead, and cuts the walk short" (key: Key, mods: Mods) {
   var app = App.new(), session = ui.Session.new((80, 24))
   session.send_keys("15a\r")
   _ = render(edit session, edit app)
   expect not app.game().replay.is_empty()
 
-  was_help_open = each(false, true)
-  app.is_help_open = was_help_open
+  overlays: List<Overlay?> = [none, :help, :stations_ahead]
+  app.overlay = each(overlays)
+  was_covered = app.overlay is not none
   session.send_event(:key(key, mods))
   _ = render(edit session, edit app)
-  expect if was_help_open { not app.is_help_open } else { app.game().replay.is_empty() }
+  expect if was_covered { app.overlay is none } else { app.game().replay.is_empty() }
 }
 
 test "each arrival counts its own missed stops, and the tally counts them all" {
@@ -318,4 +321,36 @@ test "each arrival counts its own missed stops, and the tally counts them all" {
 test "riders who are jammed in at the last station are marked, and have missed their stop" {
   screen = screen_after_all("35{right}a3d3{right}d1{right}a1d1a\r3a4{right}w2d\r4{right}w\rx")
   expect screen.count("!D!") == 3 and screen.contains("Missed stops: 9")
+}
+
+fn rows_of(screen: Str) -> List<Text> {
+  screen.lines().filter(row => not row.is_blank()).map(row => "{row.trim()}")
+}
+
+test "L shows each later station, its side, and its queue in order" {
+  expect rows_of(screen_after_all("3{each("l", "L")}")) == [
+    "Down the line",
+    "Bus Depot  opens at the top",
+    "1 Cello to D       2 Suitcase to D    3 Suitcase to D    4 Trunk to D",
+    "5 Commuter to C",
+    "Car Rental  opens at the bottom",
+    "1 Suitcase to D    2 Puffer coat to D 3 Cello to D       4 Commuter to D",
+    "Departures  opens on both sides",
+    "Nobody waits here.",
+    "Any key back",
+  ]
+}
+
+test "L shows all who are still to come in Rush Hour, and nobody else" {
+  (departures, riders) = each((0, 28), (1, 20), (2, 13), (3, 6), (4, 0), (5, 0))
+  screen = screen_after_all("5{"\r".repeat(departures)}l")
+  expect ["C", "D", "E", "F"].sum(stop => screen.count(" to {stop}")) == riders
+  expect screen.count(" opens ") == 5 - departures
+  expect screen.contains("No stations are left.") == (departures == 5)
+}
+
+test "the key that closes the look down the line does nothing else" {
+  expect screen_after_all("3lw") == screen_after_all("3")
+  expect game_after("3w2l{each(every_key)}") == game_after("3w2")
+  expect screen_after_all("l") == screen_after_all("")
 }
