@@ -1,0 +1,50 @@
+// A plan is a list of steps to the end of the line. What it's worth is found only by playing it.
+import ./car { Aim, Spot }
+import ./rider { Passenger }
+import ./trip { Trip }
+
+// A boarding takes the first such passenger in the queue.
+pub type Step = board(Passenger, Spot, Aim) | nudge(Spot, Aim) | close_doors
+
+// Returns the trip as that step leaves it, or none if the step is refused.
+pub fn after(trip: Trip, step: Step) -> Trip? {
+  if trip.is_over() { return none }
+  var next = trip
+  match step {
+    :board(passenger, spot, aim) => {
+      who = try trip.waiting.find(passenger)
+      next.board(who, spot, aim) catch _ { return none }
+    }
+    :nudge(spot, aim) => next.nudge(spot, aim) catch _ { return none }
+    :close_doors => _ = next.depart()
+  }
+
+  next
+}
+
+// Returns none if one of the steps is refused, or they stop short of the end of the line.
+pub fn final_score(trip: Trip, steps: [Step]) -> Int? {
+  claim result == played_out(trip, steps)
+
+  var here = trip
+  for done, step in steps {
+    invariant played_out(here, steps[done..]) == played_out(trip, steps)
+
+    here = try after(here, step)
+  }
+
+  if here.is_over() { here.score() } else { none }
+}
+
+pub spec fn played_out(trip: Trip, steps: [Step]) -> Int? {
+  if steps.is_empty() {
+    return if trip.is_over() { trip.score() } else { none }
+  }
+
+  played_out(try after(trip, steps[0]), steps[1..])
+}
+
+// The plan that just closes the doors at every station.
+pub fn coasting(trip: Trip) -> List<Step> {
+  List.filled(trip.line.stations.size - 1 - trip.station, Step.close_doors)
+}
