@@ -1,4 +1,4 @@
-// Careless play, which gives other tests their positions.
+// Careless play, which gives other tests their positions, and a slow model of the best play.
 import random
 import ./car { Aim, Spot }
 import ./grid { Side }
@@ -42,4 +42,16 @@ pub fn play_until(line: Line, station: Size, pushes_left: Size, edit rng: random
     if trip.station == station { return trip }
     _ = trip.depart()
   }
+}
+
+// The best final score from the last station where riders board, found by trying every way to play.
+pub fn best_ending(trip: Trip) -> Int {
+  var ended = copy trip
+  _ = ended.depart()
+  var best = ended.score()
+  if trip.pushes_left > 0 {
+    for next in after_each_push(trip) { best = max(best, best_ending(next)) }
+  }
+
+  best
 }

@@ -12,37 +12,48 @@ type Cells = u64
 const top_row: Cells = 0x1111_1111_1111_1111
 const bottom_row: Cells = 0x8888_8888_8888_8888
 
+// As deep as the deepest newcomer.
+const doorway_depth = 2
+
 pub type Outlook {
   floor: Cells,
   // For each station and kind, the corners from which that kind can step out.
   exits: List<List<Cells>>,
+  // For each station, the floor that's just inside its open doors.
+  doorways: List<Cells>,
 }
 
-// The fares of those who would miss their stop at the next station, and at any after it.
-pub data Risk { next: Int = 0, later: Int = 0 }
+pub data Risk {
+  // The fares of those who would miss their stop at the next station, and at any after it.
+  next: Int = 0,
+  later: Int = 0,
+  // A rider's fare for each station that they'd ride through in an open doorway.
+  in_doorways: Int = 0,
+}
 
 pub fn Outlook.new(line: Line) -> Outlook {
   exits = List.filled_by(line.stations.size, station => {
     Kind.all.map(kind => exits_for(kind, line.open_doors(station)))
   })
 
-  Outlook { floor: cells_of(grid.floor_of(line.length)), exits }
+  doorways = List.filled_by(line.stations.size, station => {
+    var cells: Cells = 0
+    for door in line.open_doors(station) { cells |= cells_inside(door, doorway_depth) }
+    cells
+  })
+
+  Outlook { floor: cells_of(grid.floor_of(line.length)), exits, doorways }
 }
 
 fn exits_for(kind: Kind, doors: [Door]) -> Cells {
   var exits: Cells = 0
-  for door in doors {
-    top = if door.side is :top { 0 } else { car_depth - kind.min_depth }
-    right = door.left + door_width
-    exits |= corners(kind, cells_of(Rect {
-      left: door.left,
-      top,
-      right,
-      bottom: top + kind.min_depth,
-    }))
-  }
-
+  for door in doors { exits |= corners(kind, cells_inside(door, kind.min_depth)) }
   exits
+}
+
+fn cells_inside(door: Door, depth: Int) -> Cells {
+  top = if door.side is :top { 0 } else { car_depth - depth }
+  cells_of(Rect { left: door.left, top, right: door.left + door_width, bottom: top + depth })
 }
 
 // What's at risk if the train leaves `station` with those riders.
@@ -52,6 +63,12 @@ pub fn Outlook.risk(self, riders: [Rider], station: Size) -> Risk {
   for place in places { free &= ~place }
 
   for stop in station + 1..@exits.size {
+    for index, rider in riders {
+      if rider.passenger.stop > stop and (places[index] & @doorways[stop]) != 0 {
+        risk.in_doorways += rider.passenger.kind.fare
+      }
+    }
+
     var missed = 0
     loop {
       free_before = free
