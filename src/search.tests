@@ -19,3 +19,9 @@ test "a plan spends no push for nothing at the last boarding" {
   for _ in 0..2 { _ = trip.depart() }
   expect find_plan(trip) is [:board(_, _, _), :board(_, _, _), :board(_, _, _), :close_doors]
 }
+
+test "an endgame is played as well as it can be where the beam alone falls short" {
+  var rng = random.new(309)
+  trip = careless.play_until(lines.all[4], 4, 3, edit rng)
+  expect plan.final_score(trip, find_plan(trip)) == careless.best_ending(trip)
+}
