@@ -7,8 +7,9 @@ pub type Screen = menu | game
 // A page that covers the screen until the next key.
 pub type Overlay = help | stations_ahead
 
-// `best` is the highest score of any finished run since the program started.
-pub data Entry { game: Game, best: Int? = none }
+// `best` is the highest score of any unmarked run that has been finished since the program started,
+// and `best_with_tips` is that of any marked one.
+pub data Entry { game: Game, best: Int? = none, best_with_tips: Int? = none }
 
 pub data App {
   entries: List<Entry>,
@@ -35,17 +36,7 @@ pub fn App.play(edit self) {
 
 // Goes on to the next station, or from the last one back to the menu.
 pub fn App.proceed(edit self) {
-  // A line's best changes only as a run of it ends, and then only if it's the first or a better
-  // one.
-  claim @entries.size == old @entries.size and every i, before in old @entries {
-    trip = @entries[i].game.trip
-    is_record = before.best is none or (before.best is some(best) and trip.score() > best)
-    if trip.is_over() and not before.game.trip.is_over() and is_record {
-      @entries[i].best == trip.score()
-    } else {
-      @entries[i].best == before.best
-    }
-  }
+  claim keeps_records(old @entries, @entries)
 
   edit entry = @entries[@selected]
   if entry.game.trip.is_over() {
@@ -57,6 +48,25 @@ pub fn App.proceed(edit self) {
   entry.game.close_doors()
   if entry.game.trip.is_over() {
     score = entry.game.trip.score()
-    entry.best = max(score, entry.best else score)
+    edit best = if entry.game.is_marked { entry.best_with_tips } else { entry.best }
+    best = max(score, best else score)
   }
+}
+
+// A line's best scores change only as a run of it ends, and a marked run never changes the player's
+// own.
+spec fn keeps_records(before: [Entry], after: [Entry]) -> Bool {
+  after.size == before.size and every i, entry in before {
+    game = after[i].game
+    has_ended = game.trip.is_over() and not entry.game.trip.is_over()
+    score = game.trip.score()
+    after[i].best == record(entry.best, has_ended and not game.is_marked, score)
+      and after[i].best_with_tips
+        == record(entry.best_with_tips, has_ended and game.is_marked, score)
+  }
+}
+
+// A score that counts sets a record if it's the first, or a better one.
+spec fn record(best: Int?, does_count: Bool, score: Int) -> Int? {
+  if does_count and (best is none or (best is some(held) and score > held)) { score } else { best }
 }

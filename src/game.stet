@@ -1,4 +1,5 @@
 // A trip as the player works it: who is chosen, where the attendant stands, and what can be undone.
+import ./adviser { Advice, Adviser }
 import ./car { Aim, Refusal, Spot }
 import ./line { Line }
 import ./moves { boarded, nudged }
@@ -14,6 +15,9 @@ pub type Outcome =
   | out_of_pushes
   | arrived(got_off: Size, missed: Size)
 
+// What one undo goes back to. A mark belongs to a whole run, so only a restart saves it.
+data Snapshot { trip: Trip, was_marked: Bool? = none }
+
 pub type Game {
   pub readonly trip: Trip,
   // A position in the queue, or none to nudge with empty hands.
@@ -22,19 +26,24 @@ pub type Game {
   pub readonly outcome: Outcome = :nothing,
   // What's still to be shown of the last arrival. The trip itself is already past it.
   pub readonly replay: List<Scene> = [],
-  past: List<Trip> = [],
+  // The tip that's showing.
+  pub readonly tip: Advice? = none,
+  // Whether this run has had a tip.
+  pub readonly is_marked: Bool = false,
+  past: List<Snapshot> = [],
+  adviser: Adviser,
 }
   // Whatever changes the trip leaves one more step to undo, and no step is ever dropped.
-  claim every method except [undo] {
-    @past == if @trip == old @trip { old @past } else { old @past + [old @trip] }
+  claim every method except [undo, restart] {
+    @past == if @trip == old @trip { old @past } else { old @past + [Snapshot { trip: old @trip }] }
   }
-  // Choosing a rider or a spot, and watching riders walk off, cost nothing and move nobody.
+  // Choosing, asking for a tip and watching riders walk off cost nothing and move nobody.
   claim every method except [push, close_doors, undo, restart] { @trip == old @trip }
 
 pub fn Game.new(line: Line) -> Game {
   claim result.trip == Trip.new(line) and result.past.is_empty()
 
-  var game = Game { trip: Trip.new(line) }
+  var game = Game { trip: Trip.new(line), adviser: Adviser.new(line) }
   game.choose_near(0)
   game
 }
@@ -49,6 +58,7 @@ pub fn Game.reach(self) -> Size {
 // Ignores a position that nobody is waiting in.
 pub fn Game.choose(edit self, choice: Size?) {
   if choice is some(who) and who >= @trip.waiting.size { return }
+  if choice != @choice { @tip = none }
   @choice = choice
   @outcome = :nothing
 
@@ -57,7 +67,12 @@ pub fn Game.choose(edit self, choice: Size?) {
   nearest = @trip.car.spots(@reach())
     .min_by(spot => { ((spot.column - here.column).abs(), spot.side != here.side) })
 
-  @spot = nearest else panic("every station opens a door")
+  @move_to(nearest else panic("every station opens a door"))
+}
+
+fn Game.move_to(edit self, spot: Spot) {
+  if spot != @spot { @tip = none }
+  @spot = spot
 }
 
 // Chooses that position, or else the last one, or empty hands if nobody is waiting.
@@ -76,8 +91,25 @@ pub fn Game.cycle_choice(edit self, step: Int) {
 pub fn Game.cycle_spot(edit self, step: Int) {
   spots = @trip.car.spots(@reach())
   here = spots.find(@spot) else panic("the attendant is always at a doorway")
-  @spot = spots[(here + step).floor_mod(spots.size)]
+  @move_to(spots[(here + step).floor_mod(spots.size)])
   @outcome = :nothing
+}
+
+// Shows a tip, and chooses its rider and its spot.
+pub fn Game.ask_for_tip(edit self) {
+  if @trip.is_over() { return }
+  @outcome = :nothing
+  if @tip is not none { return }  // Holding the key down shouldn't queue up searches.
+
+  advice = @adviser.advise(@trip)
+  match advice.step {
+    :board(passenger, spot, _) => (@choice, @spot) = (@trip.waiting.find(passenger), spot)
+    :nudge(spot, _) => (@choice, @spot) = (none, spot)
+    :close_doors => {}
+  }
+
+  @is_marked = true
+  @tip = advice
 }
 
 pub fn Game.push(edit self, aim: Aim) {
@@ -107,6 +139,7 @@ pub fn Game.push(edit self, aim: Aim) {
     return
   }
 
+  @tip = none
   if @choice is some(who) { @choose_near(who) }
 
   // Riders are matched by their order, since one may step into the place of another just like them.
@@ -116,7 +149,7 @@ pub fn Game.push(edit self, aim: Aim) {
   }
 
   @outcome = :pushed(jostled)
-  @past.push(before)
+  @past.push(Snapshot { trip: before })
 }
 
 // Where a push from the attendant's spot leaves everyone. With empty hands, it's a nudge.
@@ -133,7 +166,8 @@ pub fn Game.close_doors(edit self) {
 
   if @trip.is_over() { return }
   missed_before = @trip.missed.size
-  @past.push(@trip)
+  @tip = none
+  @past.push(Snapshot { trip: @trip })
   exits = @trip.depart().exits
   @choose_near(0)
   @outcome = :arrived(exits.size, @trip.missed.size - missed_before)
@@ -153,17 +187,37 @@ pub fn Game.advance_replay(edit self) {
 pub fn Game.skip_replay(edit self) { @replay.clear() }
 
 pub fn Game.undo(edit self) {
-  claim if (old @past).is_empty() { self == old self } else { @past + [@trip] == old @past }
+  claim if (old @past).last() is some(last) {
+    @past + [last] == old @past
+      and @trip == last.trip
+      and @is_marked == (last.was_marked else old @is_marked)
+  } else {
+    self == old self
+  }
 
-  @trip = @past.pop() else return
+  snapshot = @past.pop() else return
+  @tip = none
+  @trip = snapshot.trip
+  if snapshot.was_marked is some(was_marked) { @is_marked = was_marked }
   @choose_near(@choice else 0)
 }
 
-// A restart can be undone too.
+// Begins an unmarked run. That can be undone too.
 pub fn Game.restart(edit self) {
-  claim @trip == Trip.new(old @trip.line)
+  claim @trip == Trip.new(old @trip.line) and not @is_marked
+  claim @past
+    == if @trip == old @trip and not old @is_marked {
+      old @past
+    } else {
+      old @past + [Snapshot { trip: old @trip, was_marked: old @is_marked }]
+    }
 
   fresh = Trip.new(@trip.line)
-  if @trip != fresh { @past.push(replace(edit @trip, fresh)) }
+  if @trip != fresh or @is_marked {
+    @past.push(Snapshot { trip: replace(edit @trip, fresh), was_marked: @is_marked })
+  }
+
+  @tip = none
+  @is_marked = false
   @choose_near(0)
 }

@@ -101,3 +101,66 @@ test "nothing more happens at the end of the line" {
   game.close_doors()
   expect game == ended and game.trip.stuck_next().is_empty()
 }
+
+fn with_tip() -> Game {
+  var game = Game.new(lines.all[4])
+  game.ask_for_tip()
+  game
+}
+
+test "a tip chooses its rider and spot, marks the run, and leaves the trip alone" {
+  game = with_tip()
+  trunk = Passenger { kind: :trunk, stop: 5 }
+  expect game.tip?.step == :board(trunk, Spot { side: :bottom, column: 7 }, :left)
+  expect game.choice == 3 and game.spot.column == 7 and game.is_marked
+  expect game.trip == Trip.new(lines.all[4]) and game.past.is_empty()
+}
+
+test "a tip goes away with another rider, another spot, a move or a restart" {
+  var game = with_tip()
+  match each(0..6) {
+    0 => game.choose(0)
+    1 => game.choose(none)
+    2 => game.cycle_spot(1)
+    3 => game.push(:straight)
+    4 => game.close_doors()
+    else => game.restart()
+  }
+
+  expect game.tip is none
+}
+
+test "a tip stays through whatever changes nothing" {
+  var game = first_snow()
+  game.ask_for_tip()
+  before = game
+  game.choose(1)
+  game.choose(8)
+  game.cycle_spot(1)  // A puffer coat has just one spot here.
+  game.undo()
+  game.ask_for_tip()
+  expect game == before and game.tip is not none
+}
+
+test "undo keeps the mark within a run, and gives an earlier run its own" {
+  var game = first_snow()
+  game.push(:straight)
+  game.restart()
+  game.push(:straight)
+  game.close_doors()
+  game.ask_for_tip()
+  game.restart()
+  expect not game.is_marked
+  for is_marked in [true, true, true, false, false] {
+    game.undo()
+    expect game.is_marked == is_marked and game.tip is none
+  }
+}
+
+test "a restart clears the mark even before the first move, and can be undone" {
+  var game = with_tip()
+  game.restart()
+  expect not game.is_marked
+  game.undo()
+  expect game.is_marked and game.past.is_empty()
+}

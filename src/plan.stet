@@ -9,7 +9,7 @@ pub type Step = board(Passenger, Spot, Aim) | nudge(Spot, Aim) | close_doors
 // Returns the trip as that step leaves it, or none if the step is refused.
 pub fn after(trip: Trip, step: Step) -> Trip? {
   if trip.is_over() { return none }
-  var next = trip
+  var next = copy trip
   match step {
     :board(passenger, spot, aim) => {
       who = try trip.waiting.find(passenger)
