@@ -24,6 +24,7 @@ It needs a terminal of at least 80×24, and saves nothing.
 | W, S or Space | Push straight in |
 | A, D | Push in, and then a step to the left or the right |
 | Enter | Close the doors, and go to the next station |
+| T, G | Ask for a tip, carry it out |
 | L | Look down the line, at each later station and who waits there |
 | U or Backspace, R | Undo, restart |
 | ? or H, Esc, Q | Help, the list of lines, quit |

@@ -53,6 +53,17 @@ pub fn App.proceed(edit self) {
   }
 }
 
+// Does just what the keys for the tip's step would. The tip has already chosen its rider and spot.
+pub fn App.follow_tip(edit self) {
+  claim keeps_records(old @entries, @entries)
+
+  tip = @game().tip else return
+  match tip.step {
+    :board(_, _, aim) | :nudge(_, aim) => @game().push(aim)
+    :close_doors => @proceed()
+  }
+}
+
 // A line's best scores change only as a run of it ends, and a marked run never changes the player's
 // own.
 spec fn keeps_records(before: [Entry], after: [Entry]) -> Bool {

@@ -124,6 +124,15 @@ pub fn Car.board(edit self, passenger: Passenger, spot: Spot, aim: Aim) {
   @riders = spring_back(crowd, @floor())
 }
 
+// The position in `riders` of whoever stands just inside that spot.
+pub fn Car.rider_at(self, spot: Spot) -> Size? {
+  require 0 <= spot.column < @length
+
+  top = if spot.side is :top { 0 } else { car_depth - 1 }
+  doorway = Rect { left: spot.column, top, right: spot.column + 1, bottom: top + 1 }
+  @riders.find_where(rider => rider.place.contains(doorway))
+}
+
 // Pushes whoever stands in the doorway at that spot by one cell.
 pub fn Car.nudge(edit self, spot: Spot, aim: Aim) {
   claim terminates
@@ -150,9 +159,7 @@ pub fn Car.nudge(edit self, spot: Spot, aim: Aim) {
 
   if not @is_doorway(spot, 1) { fail Refusal.out_of_reach }
 
-  top = if spot.side is :top { 0 } else { car_depth - 1 }
-  doorway = Rect { left: spot.column, top, right: spot.column + 1, bottom: top + 1 }
-  first = @riders.find_where(rider => rider.place.contains(doorway)) else fail Refusal.nobody_there
+  first = @rider_at(spot) else fail Refusal.nobody_there
   crowd = spring_back(pushed(@riders, @floor(), first, direction_of(aim, spot.side)), @floor())
   if crowd == @riders { fail Refusal.springs_back }
   @riders = crowd

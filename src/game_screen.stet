@@ -15,6 +15,10 @@ const platform_row = 15
 pub fn draw(edit frame: Frame, game: Game) {
   trip = game.trip
   frame.put(1, 0, trip.line.name, page.bold)
+  if game.is_marked {
+    frame.put(3 + trip.line.name.char_count(), 0, wording.mark, page.tip)
+  }
+
   page.put_right(edit frame, 0, "Score {trip.score()} of {trip.line.full_score()}", page.bold)
   draw_line(edit frame, trip)
 
@@ -25,16 +29,35 @@ pub fn draw(edit frame: Frame, game: Game) {
   if trip.is_over() { return draw_result(edit frame, trip) }
 
   draw_platform(edit frame, game)
-  status = wording.status(game)
-  page.put_centered(edit frame, page.rows - 2, status.text, status.style)
+  draw_messages(edit frame, game)
   page.put_keys(edit frame, [
     ("1-9", "who"),
     ("←→", "where"),
     ("A W D", "push"),
     ("Enter", "depart"),
     ("U", "undo"),
+    ("T", "tip"),
     ("?", "help"),
   ])
+}
+
+fn draw_messages(edit frame: Frame, game: Game) {
+  status = wording.status(game)
+  if game.tip is some(tip) {
+    page.put_centered(edit frame, page.rows - 3, wording.tip_step(game.trip, tip.step), page.tip)
+    page.put_centered(edit frame, page.rows - 2, wording.promise(tip), page.tip)
+
+    // The status moves to the empty row across the car from the attendant.
+    row = row_outside(if game.spot.side is :top { :bottom } else { :top })
+    page.put_centered(edit frame, row, status.text, status.style)
+  } else {
+    page.put_centered(edit frame, page.rows - 3, wording.choice(game), page.plain)
+    page.put_centered(edit frame, page.rows - 2, status.text, status.style)
+  }
+}
+
+fn row_outside(side: Side) -> Int {
+  if side is :top { floor_row - 2 } else { floor_row + car_depth * cell_rows + 1 }
 }
 
 fn draw_crowd(edit frame: Frame, origin: Origin, game: Game) {
@@ -89,11 +112,8 @@ fn draw_line(edit frame: Frame, trip: Trip) {
 
 // Marks the part of the doorway that the next push goes through.
 fn draw_attendant(edit frame: Frame, origin: Origin, game: Game) {
-  (row, arrow) = match game.spot.side {
-    :top => (origin.row - 2, "▼")
-    :bottom => (origin.row + car_depth * cell_rows + 1, "▲")
-  }
-
+  row = row_outside(game.spot.side)
+  arrow = if game.spot.side is :top { "▼" } else { "▲" }
   style = if game.chosen() is some(passenger) {
     picture.stop_style(passenger.stop)
   } else {
@@ -126,8 +146,6 @@ fn draw_platform(edit frame: Frame, game: Game) {
     draw_number(edit frame, column, kind.width, who + 1, game.choice == who)
     column += kind.width * cell_columns + 1
   }
-
-  page.put_centered(edit frame, page.rows - 3, wording.choice(game), page.plain)
 }
 
 // Puts the key that chooses a rider under them.

@@ -23,6 +23,7 @@ const keys: List<(Text, Text)> = [
   ("W  S  Space", "Push straight in"),
   ("A  D", "Push in, and then a step to the left or the right"),
   ("Enter", "Close the doors, and go to the next station"),
+  ("T  G", "Ask for a tip, and carry it out (no stars for that run)"),
   ("L", "Look down the line, at who waits further on"),
   ("U  R", "Undo, or restart the line"),
   ("Esc  Q", "Back to the list of lines, or quit"),

@@ -8,6 +8,7 @@ pub const plain = Style {}
 pub const bold = Style { bold: true }
 pub const dim = Style { dim: true }
 pub const good = Style { color: :green, bold: true }
+pub const tip = Style { color: :cyan, bold: true }
 pub const bad = Style { color: :red, bold: true }
 
 pub fn put_centered(edit page: Frame, row: Int, text: Str, style: Style) {

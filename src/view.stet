@@ -67,6 +67,7 @@ fn handle_key(edit app: App, meaning: Key?) {
     (:menu, _) => handle_menu_key(edit app, key)
     (:game, :enter) => app.proceed()
     (:game, :escape) => app.screen = :menu
+    (:game, :char('g')) => app.follow_tip()
     (:game, :char('l')) => app.overlay = :stations_ahead
     (:game, _) => handle_game_key(edit app.game(), key)
   }
@@ -96,6 +97,7 @@ fn handle_game_key(edit game: Game, key: Key) {
     :char('a') => game.push(:left)
     :char('w' | 's' | ' ') => game.push(:straight)
     :char('d') => game.push(:right)
+    :char('t') => game.ask_for_tip()
     :char('u') | :backspace => game.undo()
     :char('r') => game.restart()
     else => {}

@@ -161,6 +161,8 @@ const every_key: List<Text> = [
   "d",
   "u",
   "r",
+  "t",
+  "g",
   "l",
   "?",
   "é",
@@ -292,6 +294,7 @@ test "each key for choosing, moving, pushing and undoing works in every form tha
   expect all_do(["a", "A"], (edit game) => game.push(:left))
   expect all_do(["d", "D"], (edit game) => game.push(:right))
   expect all_do(["u", "U", "\x7f", "\x08"], (edit game) => game.undo())
+  expect all_do(["t", "T"], (edit game) => game.ask_for_tip())
   expect all_do(["r", "R"], (edit game) => game.restart())
 }
 
@@ -353,4 +356,75 @@ test "the key that closes the look down the line does nothing else" {
   expect screen_after_all("3lw") == screen_after_all("3")
   expect game_after("3w2l{each(every_key)}") == game_after("3w2")
   expect screen_after_all("l") == screen_after_all("")
+}
+
+test "a tip says who, where and which aim" {
+  expect screen_after_all("5t")
+    .contains("board 4, the trunk for F, at bottom spot 2 of 2, to the left.")
+  expect first_snow_after("t")
+    .contains("board 2, the puffer coat for C, at the bottom door, to the right.")
+  expect screen_after("t")
+    .contains("board 1, the commuter for D, at bottom spot 1 of 2, straight in.")
+  expect screen_after("{"tg".repeat(7)}t").contains("Tip: close the doors.")
+}
+
+const blocked_suitcase = "3\r\r4w3w2w"
+
+test "a tip can be a nudge that lets someone board" {
+  expect screen_after_all("{blocked_suitcase}w").contains("nobody moves")
+  screen = screen_after_all("{blocked_suitcase}t")
+  expect screen.contains("Score 40 of") and screen.contains("3 pushes left")
+  expect screen.contains("Tip: nudge the puffer coat for D, at bottom spot ")
+  expect screen.contains(" of 2, to the right.") and screen.contains("promises 60.")
+
+  followed = screen_after_all("{blocked_suitcase}tg")
+  expect followed.contains("Score 40 of") and followed.contains("2 pushes left")
+  ended = screen_after_all(blocked_suitcase + "tg".repeat(4))
+  expect ended.contains("End of the line") and ended.contains("Score 60 of")
+}
+
+test "G does just what the step's own key does" {
+  (opening, key) = each(("5", "a"), (blocked_suitcase, "d"), ("1\r\rwww", "\r"))
+  expect game_after("{opening}t{each("g", "G")}") == game_after("{opening}t{key}")
+}
+
+test "G does nothing without a tip, and T does nothing at the end of the line" {
+  expect game_after("1g") == game_after("1")
+  expect game_after("1t{right}g") == game_after("1t{right}")
+  expect game_after("1tgg") == game_after("1tg")
+  expect game_after("1\r\r\rt") == game_after("1\r\r\r")
+
+  screen = screen_after("t{right}g")
+  expect screen.contains("8 pushes left") and screen.contains("with tips")
+  expect not screen.contains("Tip:")
+  expect screen_after("t{right}g{left}r") == screen_after("")
+}
+
+test "a tip and its mark outlast the help, the look down the line and another line" {
+  away: List<Text> = ["?w", "lw", "lg", "{escape}2w{escape}1"]
+  expect screen_after("t{each(away)}") == screen_after("t")
+  expect screen_after("t{escape}2") == screen_after_all("2")
+}
+
+test "undoing a restart brings back the earlier run, marked as it was" {
+  expect not screen_after("1wtr").contains("with tips")
+  marked = screen_after("1wtru")
+  expect marked.contains("with tips") and marked.contains("Score 10 of")
+  expect not marked.contains("Tip:") and game_after("11wtru").trip == game_after("11w").trip
+
+  unmarked = screen_after("1wrtu")
+  expect not unmarked.contains("with tips") and unmarked.contains("Score 10 of")
+  expect not screen_after("t\r\r\r{escape}1").contains("with tips")
+}
+
+test "a tip hides neither the car, the queue, a stuck rider nor a refusal" {
+  walled_in = "5a1w1w1w1w"
+  (plain, tipped) = (screen_after("{walled_in}1"), screen_after("{walled_in}t"))
+  expect tipped.lines()[4..14] == plain.lines()[4..14]
+  expect tipped.lines()[15..20] == plain.lines()[15..20]
+  expect tipped.contains("!B!") and tipped.contains("1 rider would have no way out at Bank.")
+
+  refused = screen_after_all("{blocked_suitcase}tw")
+  expect refused.contains("The crowd can't give that way") and refused.contains("promises 60.")
+  expect first_snow_after("\r\rt").lines()[14].contains("Nobody would be stuck")
 }

@@ -1,9 +1,12 @@
 // What the game says to the player.
 import extra/tui { Run }
-import ./car { Refusal }
+import ./adviser { Advice }
+import ./car { Aim, Car, Refusal, Spot }
 import ./game { Game }
 import ./page
-import ./rider { Kind }
+import ./picture
+import ./plan { Step }
+import ./rider { Kind, Passenger }
 import ./trip { Trip }
 
 pub table title(kind: Kind) -> Str {
@@ -70,6 +73,45 @@ fn forecast(trip: Trip) -> Run {
     Run { text: "Nobody would be stuck at {next.name}.", style: page.dim }
   }
 }
+
+pub const mark = "with tips"
+
+// Who, where and which aim.
+pub fn tip_step(trip: Trip, step: Step) -> Text {
+  match step {
+    :board(passenger, spot, aim) => {
+      who = trip.waiting.find(passenger) else panic("a tip boards someone who is waiting")
+      place = spot_name(trip.car, spot, passenger.kind.width)
+      "Tip: board {who + 1}, {rider_name(passenger)}, at {place}, {aim_name(aim)}."
+    }
+    :nudge(spot, aim) => {
+      who = trip.car.rider_at(spot) else panic("a tip nudges someone who is in the doorway")
+      passenger = trip.car.riders[who].passenger
+      "Tip: nudge {rider_name(passenger)}, at {spot_name(trip.car, spot, 1)}, {aim_name(aim)}."
+    }
+    :close_doors => "Tip: close the doors."
+  }
+}
+
+fn rider_name(passenger: Passenger) -> Text {
+  "the {title(passenger.kind).lower_ascii()} for {picture.stop_letter(passenger.stop)}"
+}
+
+// Spots are counted from the left, as the arrow keys go through them.
+fn spot_name(car: Car, spot: Spot, width: Size) -> Text {
+  spots = car.spots(width)
+  index = spots.find(spot) else panic("a tip's spot is in an open doorway")
+  if spots.size == 1 { return "the {spot.side.name} door" }
+  "{spot.side.name} spot {index + 1} of {spots.size}"
+}
+
+table aim_name(aim: Aim) -> Str {
+  :left     => "to the left"
+  :straight => "straight in"
+  :right    => "to the right"
+}
+
+pub fn promise(tip: Advice) -> Text { "G does it. It promises {tip.promise}." }
 
 pub fn stars(count: Size) -> Text { "★ ".repeat(count) + "☆ ".repeat(3 - count) }
 
