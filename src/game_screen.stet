@@ -26,7 +26,7 @@ pub fn draw(edit frame: Frame, game: Game) {
   picture.draw_car(edit frame, origin, trip.car.floor(), trip.line.doors, trip.car.open_doors)
   if not trip.is_over() { draw_attendant(edit frame, origin, game) }
   draw_crowd(edit frame, origin, game)
-  if trip.is_over() { return draw_result(edit frame, trip) }
+  if trip.is_over() { return draw_result(edit frame, game) }
 
   draw_platform(edit frame, game)
   draw_messages(edit frame, game)
@@ -159,15 +159,23 @@ fn draw_number(edit frame: Frame, column: Int, width: Int, number: Int, is_chose
   frame.put(column + (width * cell_columns - 3) / 2, platform_row + 5, text, style)
 }
 
-fn draw_result(edit frame: Frame, trip: Trip) {
+fn draw_result(edit frame: Frame, game: Game) {
+  trip = game.trip
   stars = trip.line.stars(trip.score())
   left_behind = trip.line.stations.sum(station => station.waiting.size) - trip.carried.size
   tally = "Carried: {trip.carried.size}    Missed stops: {trip.missed.size}    Left on a platform: {left_behind}"
   page.put_centered(edit frame, platform_row, "End of the line", page.bold)
-  page.put_centered(edit frame, platform_row + 2, wording.stars(stars).trim(), Style {
-    color: :yellow,
-    bold: true,
-  })
+  if game.is_marked {
+    page.put_centered(
+      edit frame,
+      platform_row + 2,
+      "A run {wording.mark} earns no stars.",
+      page.tip,
+    )
+  } else {
+    gold = Style { color: :yellow, bold: true }
+    page.put_centered(edit frame, platform_row + 2, wording.stars(stars).trim(), gold)
+  }
 
   page.put_centered(edit frame, platform_row + 3, wording.verdict(stars), page.bold)
   page.put_centered(edit frame, platform_row + 5, tally, page.plain)

@@ -29,6 +29,9 @@ pub fn draw(edit frame: Frame, app: App) {
 
     text = " {index + 1}  {line.name.pad_end(16)}{line.stations.size} stations   {record}"
     frame.put(14, list_row + index, text.pad_end(51), Style { reverse: index == app.selected })
+    if entry.best_with_tips is some(tipped) and not (entry.best is some(own) and own >= tipped) {
+      frame.put(66, list_row + index, "{tipped} {wording.mark}", page.tip)
+    }
   }
 
   page.put_centered(

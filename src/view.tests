@@ -428,3 +428,40 @@ test "a tip hides neither the car, the queue, a stuck rider nor a refusal" {
   expect refused.contains("The crowd can't give that way") and refused.contains("promises 60.")
   expect first_snow_after("\r\rt").lines()[14].contains("Nobody would be stuck")
 }
+
+test "tips alone run every line perfectly, and earn no star" {
+  var app = App.new(), session = ui.Session.new((80, 24))
+  for index, full in [130, 170, 280, 370, 580] {
+    session.send_keys("{index + 1}")
+    var screen = render(edit session, edit app)
+    while not app.game().trip.is_over() {
+      session.send_keys("t")
+      expect render(edit session, edit app).contains("It promises {full}.")
+      session.send_keys("g")
+      screen = render(edit session, edit app)
+    }
+
+    expect screen.contains("Score {full} of") and screen.contains("with tips")
+    session.send_keys("\r")
+  }
+
+  expect rows_of(render(edit session, edit app)).filter(row => row.contains("stations")) == [
+    "1  Sunday Shuttle  4 stations   ☆ ☆ ☆              130 with tips",
+    "2  First Snow      4 stations   ☆ ☆ ☆              170 with tips",
+    "3  Airport Link    4 stations   ☆ ☆ ☆              280 with tips",
+    "4  Concert Night   5 stations   ☆ ☆ ☆              370 with tips",
+    "5  Rush Hour       6 stations   ☆ ☆ ☆              580 with tips",
+  ]
+}
+
+test "the list shows a score with tips only if it's the higher or the only one" {
+  marked = "1wtu1w\r\r\r"
+  expect screen_after(marked).contains("Score 10 of")
+  expect screen_after(marked).contains("A run with tips earns no stars.")
+  expect screen_after("{marked}{escape}").contains("10 with tips")
+  expect not screen_after("{marked}{escape}").contains("of 130")
+
+  riders = each(0, 1, 2)
+  list = screen_after("{marked}{escape}1{"1w".repeat(riders)}\r\r\r{escape}")
+  expect list.contains(" {10 * riders} of 130") and list.contains("with tips") == (riders == 0)
+}
