@@ -1,8 +1,9 @@
 // A trip as the player works it: who is chosen, where the attendant stands, and what can be undone.
-import ./adviser { Advice, Adviser }
+import ./adviser { Adviser }
 import ./car { Aim, Refusal, Spot }
 import ./line { Line }
 import ./moves { boarded, nudged }
+import ./plan { Step }
 import ./rider { Passenger, Rider }
 import ./trip { OutOfPushes, Trip }
 import ./walk_off { Scene }
@@ -14,6 +15,9 @@ pub type Outcome =
   | refused(Refusal)
   | out_of_pushes
   | arrived(got_off: Size, missed: Size)
+
+// If the promise is short of the full score, `way_back` undos lead to a tip that promises it all.
+pub data Tip { step: Step, promise: Int, way_back: Size? }
 
 // What one undo goes back to. A mark belongs to a whole run, so only a restart saves it.
 data Snapshot { trip: Trip, was_marked: Bool? = none }
@@ -27,7 +31,7 @@ pub type Game {
   // What's still to be shown of the last arrival. The trip itself is already past it.
   pub readonly replay: List<Scene> = [],
   // The tip that's showing.
-  pub readonly tip: Advice? = none,
+  pub readonly tip: Tip? = none,
   // Whether this run has had a tip.
   pub readonly is_marked: Bool = false,
   past: List<Snapshot> = [],
@@ -108,8 +112,19 @@ pub fn Game.ask_for_tip(edit self) {
     :close_doors => {}
   }
 
+  way_back = if advice.promise < @trip.line.full_score() { @way_back() } else { none }
   @is_marked = true
-  @tip = advice
+  @tip = Tip { step: advice.step, promise: advice.promise, way_back }
+}
+
+// How many undos lead to the latest position in this run from which a perfect run is known.
+fn Game.way_back(self) -> Size? {
+  for index, snapshot in reverse @past {
+    if snapshot.was_marked is not none { break }  // That was an earlier run.
+    if @adviser.knows_perfect_run(snapshot.trip) { return @past.size - index }
+  }
+
+  none
 }
 
 pub fn Game.push(edit self, aim: Aim) {

@@ -164,3 +164,46 @@ test "a restart clears the mark even before the first move, and can be undone" {
   game.undo()
   expect game.is_marked and game.past.is_empty()
 }
+
+type Action = ask | follow | choose(u8) | move_on | push(Aim) | close_doors | undo | restart
+type Actions = List<Action> where it.size <= 30
+
+fn Game.act(edit self, action: Action) {
+  match action {
+    :ask => @ask_for_tip()
+    :follow => match @tip?.step {
+      some(:board(_, _, aim) | :nudge(_, aim)) => @push(aim)
+      some(:close_doors) => @close_doors()
+      none => {}
+    }
+    :choose(steps) => @cycle_choice(steps)
+    :move_on => @cycle_spot(1)
+    :push(aim) => @push(aim)
+    :close_doors => @close_doors()
+    :undo => @undo()
+    :restart => @restart()
+  }
+}
+
+test "in any game, a promise never shrinks and the way back leads to a perfect tip" (
+  actions: Actions,
+) {
+  var game = Game.new(lines.all[actions.size % 3]), asked = List<(Trip, Int)>()
+  full = game.trip.line.full_score()
+  for action in actions {
+    game.act(action)
+    tip = game.tip else continue
+    expect asked.all(((trip, promise)) => trip != game.trip or promise <= tip.promise)
+    expect (tip.way_back is none) == (tip.promise == full)
+    asked.push((game.trip, tip.promise))
+
+    var rewound = copy game
+    for _ in 0..(tip.way_back else 0) {
+      expect not asked.has((rewound.trip, full)) and rewound.trip != Trip.new(game.trip.line)
+      rewound.undo()
+    }
+
+    rewound.ask_for_tip()
+    expect rewound.tip?.promise == full
+  }
+}

@@ -44,8 +44,9 @@ pub fn draw(edit frame: Frame, game: Game) {
 fn draw_messages(edit frame: Frame, game: Game) {
   status = wording.status(game)
   if game.tip is some(tip) {
+    promise = wording.promise(tip, game.trip.line.full_score())
     page.put_centered(edit frame, page.rows - 3, wording.tip_step(game.trip, tip.step), page.tip)
-    page.put_centered(edit frame, page.rows - 2, wording.promise(tip), page.tip)
+    page.put_centered(edit frame, page.rows - 2, promise, page.tip)
 
     // The status moves to the empty row across the car from the attendant.
     row = row_outside(if game.spot.side is :top { :bottom } else { :top })

@@ -465,3 +465,20 @@ test "the list shows a score with tips only if it's the higher or the only one" 
   list = screen_after("{marked}{escape}1{"1w".repeat(riders)}\r\r\r{escape}")
   expect list.contains(" {10 * riders} of 130") and list.contains("with tips") == (riders == 0)
 }
+
+test "a tip that falls short gives the way back to one that doesn't" {
+  screen = screen_after("\r\rt")
+  expect screen.contains("Tip: board ") and game_after("1\r\rt").trip == game_after("1\r\r").trip
+  expect screen.contains("Score 0 of") and screen.contains("5 pushes left")
+  expect screen.contains("It promises 30. Way back to a tip for all 130: 2 presses of U.")
+  expect screen_after("\r\rtuut").contains("It promises 130.")
+  expect not screen_after("\r\rtuut").contains("Way back")
+  expect screen_after_all("{blocked_suitcase}t").contains("all 280: 5 presses of U.")
+}
+
+test "the way back ends at the latest perfect tip, or at the start of this run" {
+  expect screen_after("1dt").contains("It promises 130.")
+  expect screen_after("1dt\rt").contains(": 1 press of U.")
+  expect screen_after("1dt\rt\rt").contains(": 2 presses of U.")
+  expect screen_after("tgtgr\r\rt").contains(": 2 presses of U.")
+}

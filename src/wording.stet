@@ -1,8 +1,7 @@
 // What the game says to the player.
 import extra/tui { Run }
-import ./adviser { Advice }
 import ./car { Aim, Car, Refusal, Spot }
-import ./game { Game }
+import ./game { Game, Tip }
 import ./page
 import ./picture
 import ./plan { Step }
@@ -111,7 +110,11 @@ table aim_name(aim: Aim) -> Str {
   :right    => "to the right"
 }
 
-pub fn promise(tip: Advice) -> Text { "G does it. It promises {tip.promise}." }
+pub fn promise(tip: Tip, full_score: Int) -> Text {
+  text = "G does it. It promises {tip.promise}."
+  undos = tip.way_back else return text
+  "{text} Way back to a tip for all {full_score}: {undos.with_noun("press", "presses")} of U."
+}
 
 pub fn stars(count: Size) -> Text { "★ ".repeat(count) + "☆ ".repeat(3 - count) }
 
