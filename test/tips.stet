@@ -1,0 +1,70 @@
+// Asks the built program for a tip after every first push of every line. Those are the longest
+// searches, so this times them too.
+import /src/car { Aim }
+import /src/game { Game }
+import /src/line { Line }
+import /src/lines
+import ./player { Player }
+
+const right = "\x1b[C"
+
+table key_for(aim: Aim) -> Str {
+  :left     => "a"
+  :straight => "w"
+  :right    => "d"
+}
+
+// The keys for each first push that isn't refused.
+fn first_pushes(line: Line) -> List<Text> {
+  var pushes = List<Text>()
+  for who in 0..line.stations[0].waiting.size {
+    var game = Game.new(line)
+    game.choose(who)
+    for steps in 0..game.trip.car.spots(game.reach()).size {
+      for aim in Aim.all {
+        var tried = copy game
+        tried.push(aim)
+        if tried.trip != game.trip { pushes.push("{who + 1}{right.repeat(steps)}{key_for(aim)}") }
+      }
+
+      game.cycle_spot(1)
+    }
+  }
+
+  pushes
+}
+
+fn read_promise(screen: Str) -> Int? {
+  (_, some(rest)) = screen.cut_text("It promises ") else return none
+  (number, some(_)) = rest.cut('.') else return none
+  number.to_int()
+}
+
+// Starts a fresh program, so that no earlier tip can help.
+fn promise_after(keys: Str) -> Int {
+  var player = Player.new()
+  start = Clock.monotonic()
+  player.press("{keys}t")
+  loop {
+    if read_promise(player.shown()) is some(promise) {
+      time = Clock.monotonic() - start
+      if time > 2s { panic("the tip after {keys} took {time}") }
+      player.quit()
+      return promise
+    }
+
+    player.read_more()
+  }
+}
+
+fn main() {
+  for index, line in lines.all {
+    promises = first_pushes(line).map(keys => promise_after("{index + 1}{keys}"))
+    full = line.full_score()
+    fair = promises.count(promise => 100 * promise >= 70 * full)
+    good = promises.count(promise => 100 * promise >= 85 * full)
+    if promises.is_empty() or fair < promises.size or 2 * good < promises.size {
+      panic("{line.name} has a full score of {full}, and its tips promise only {promises}")
+    }
+  }
+}
