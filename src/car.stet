@@ -127,6 +127,8 @@ pub fn Car.board(edit self, passenger: Passenger, spot: Spot, aim: Aim) {
 // The position in `riders` of whoever stands just inside that spot.
 pub fn Car.rider_at(self, spot: Spot) -> Size? {
   require 0 <= spot.column < @length
+  claim result == @riders.find_where(rider => stands_at(rider, spot))
+  claim every i, rider in @riders { stands_at(rider, spot) == (result == i) }
 
   top = if spot.side is :top { 0 } else { car_depth - 1 }
   doorway = Rect { left: spot.column, top, right: spot.column + 1, bottom: top + 1 }
