@@ -14,6 +14,8 @@ pub data Advice { step: Step, promise: Int }
 data ScoredPlan { steps: List<Step>, score: Int }
 
 pub type Adviser { plans: Map<Position, List<List<Step>>> = Map() }
+  // No plan is ever forgotten, so no promise is ever lost.
+  claim every method { keeps_plans(old self, self) }
 
 pub fn Adviser.new(line: Line) -> Adviser {
   var adviser = Adviser {}
@@ -23,6 +25,17 @@ pub fn Adviser.new(line: Line) -> Adviser {
 
 pub fn Adviser.advise(edit self, trip: Trip) -> Advice {
   require not trip.is_over()
+
+  // The step isn't refused, and the promise still stands both here and after it.
+  claim @can_reach(trip, result.promise)
+  claim plan.after(trip, result.step) is some(next) and @can_reach(next, result.promise)
+
+  // It's no less than any promise that stands, or than just closing the doors would give.
+  claim every score: Int {
+    if (old self).can_reach(trip, score) { result.promise >= score }
+  }
+
+  claim if played_out(trip, plan.coasting(trip)) is some(score) { result.promise >= score }
 
   @remember(trip, plan.coasting(trip))
   if not @knows_perfect_run(trip) { @remember(trip, search.find_plan(trip)) }
@@ -36,14 +49,26 @@ pub fn Adviser.advise(edit self, trip: Trip) -> Advice {
 
 // False doesn't mean that there's no such run, only that none has been found.
 pub fn Adviser.knows_perfect_run(self, trip: Trip) -> Bool {
+  claim result == @can_reach(trip, trip.line.full_score())
+
   @best_plan(trip) is some(best) and best.score >= trip.line.full_score()
 }
 
 fn Adviser.remember(edit self, trip: Trip, steps: [Step]) {
+  claim @plans_for(Position.new(trip)).has(steps) and keeps_plans(old self, self)
+
   @plans.get_or_insert(Position.new(trip), []).push_unique(steps)
 }
 
 fn Adviser.best_plan(self, trip: Trip) -> ScoredPlan? {
+  claim if result is some(best) {
+    @plans_for(Position.new(trip)).has(best.steps) and played_out(trip, best.steps) == best.score
+  }
+
+  claim every steps in @plans_for(Position.new(trip)) {
+    if played_out(trip, steps) is some(score) { result is some(best) and best.score >= score }
+  }
+
   var best: ScoredPlan? = none
   for steps in try @plans.get(Position.new(trip)) {
     score = plan.final_score(trip, steps) else continue
@@ -52,4 +77,26 @@ fn Adviser.best_plan(self, trip: Trip) -> ScoredPlan? {
   }
 
   best
+}
+
+spec fn Adviser.plans_for(self, position: Position) -> [List<Step>] { @plans.get(position) else [] }
+
+// Some plan that's remembered ends this trip with at least that score.
+pub spec fn Adviser.can_reach(self, trip: Trip, score: Int) -> Bool {
+  any steps in @plans_for(Position.new(trip)) {
+    played_out(trip, steps) is some(final) and final >= score
+  }
+}
+
+pub spec fn keeps_plans(before: Adviser, after: Adviser) -> Bool {
+  every position: Position {
+    every steps in before.plans_for(position) { after.plans_for(position).has(steps) }
+  }
+}
+
+// A promise stands whatever is asked later, and at the end of the line it has been kept.
+pub proof fn promise_is_kept(before: Adviser, after: Adviser, trip: Trip, promise: Int) {
+  require before.can_reach(trip, promise) and keeps_plans(before, after)
+  claim after.can_reach(trip, promise)
+  claim if trip.is_over() { trip.score() >= promise }
 }
