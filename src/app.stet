@@ -1,6 +1,7 @@
 // The state of the interface: a game on each line, and which one is in view.
 import ./game { Game }
 import ./lines
+import ./plan
 
 pub type Screen = menu | game
 
@@ -56,6 +57,14 @@ pub fn App.proceed(edit self) {
 // Does just what the keys for the tip's step would. The tip has already chosen its rider and spot.
 pub fn App.follow_tip(edit self) {
   claim keeps_records(old @entries, @entries)
+  claim every i, before in old @entries {
+    if i == old @selected and before.game.tip is some(shown) {
+      plan.after(before.game.trip, shown.step) == @entries[i].game.trip
+        and @entries[i].best == before.best
+    } else {
+      @entries[i] == before
+    }
+  }
 
   tip = @game().tip else return
   match tip.step {

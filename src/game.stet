@@ -1,5 +1,5 @@
 // A trip as the player works it: who is chosen, where the attendant stands, and what can be undone.
-import ./adviser { Adviser }
+import ./adviser { Adviser, keeps_plans }
 import ./car { Aim, Refusal, Spot }
 import ./line { Line }
 import ./moves { boarded, nudged }
@@ -43,9 +43,28 @@ pub type Game {
   }
   // Choosing, asking for a tip and watching riders walk off cost nothing and move nobody.
   claim every method except [push, close_doors, undo, restart] { @trip == old @trip }
+  // A tip shows only in a marked run, while its step is chosen and leads on to its promise.
+  claim if @tip is some(tip) {
+    @is_marked
+      and is_chosen(tip.step, @trip, @choice, @spot)
+      and plan.after(@trip, tip.step) is some(next)
+      and @adviser.can_reach(next, tip.promise)
+      and @adviser.can_reach(@trip, tip.promise)
+  }
+  claim every method { keeps_plans(old @adviser, @adviser) }
+  claim every method except [ask_for_tip, undo, restart] { @is_marked == old @is_marked }
+
+// Whether the attendant has the rider and the spot that the step needs.
+spec fn is_chosen(step: Step, trip: Trip, choice: Size?, spot: Spot) -> Bool {
+  match step {
+    :board(passenger, at, _) => choice == trip.waiting.find(passenger) and spot == at
+    :nudge(at, _) => choice is none and spot == at
+    :close_doors => true
+  }
+}
 
 pub fn Game.new(line: Line) -> Game {
-  claim result.trip == Trip.new(line) and result.past.is_empty()
+  claim result.trip == Trip.new(line) and result.past.is_empty() and not result.is_marked
 
   var game = Game { trip: Trip.new(line), adviser: Adviser.new(line) }
   game.choose_near(0)
@@ -101,6 +120,15 @@ pub fn Game.cycle_spot(edit self, step: Int) {
 
 // Shows a tip, and chooses its rider and its spot.
 pub fn Game.ask_for_tip(edit self) {
+  claim if @trip.is_over() { self == old self } else { @tip is not none }
+
+  // A new tip promises no less than any earlier tip did of this position.
+  claim if old @tip is none and @tip is some(tip) {
+    every score: Int {
+      if (old @adviser).can_reach(@trip, score) { tip.promise >= score }
+    }
+  }
+
   if @trip.is_over() { return }
   @outcome = :nothing
   if @tip is not none { return }  // Holding the key down shouldn't queue up searches.
@@ -119,6 +147,12 @@ pub fn Game.ask_for_tip(edit self) {
 
 // How many undos lead to the latest position in this run from which a perfect run is known.
 fn Game.way_back(self) -> Size? {
+  claim if result is some(undos) {
+    1 <= undos <= @past.size
+      and @adviser.knows_perfect_run(@past[@past.size - undos].trip)
+      and every i in @past.size - undos..@past.size { @past[i].was_marked is none }
+  }
+
   for index, snapshot in reverse @past {
     if snapshot.was_marked is not none { break }  // That was an earlier run.
     if @adviser.knows_perfect_run(snapshot.trip) { return @past.size - index }
@@ -139,6 +173,13 @@ pub fn Game.push(edit self, aim: Aim) {
 
   claim if has_time and chosen_move(old self, aim) fails refusal {
     @trip == old @trip and @outcome == :refused(refusal)
+  }
+
+  // With a tip's aim, it takes that tip's step.
+  claim if old @tip is some(tip)
+      and tip.step is :board(_, _, tipped) | :nudge(_, tipped)
+      and aim == tipped {
+    plan.after(old @trip, tip.step) == @trip
   }
 
   if @trip.is_over() { return }
@@ -178,6 +219,7 @@ spec fn chosen_move(game: Game, aim: Aim) -> [Rider] fails Refusal {
 
 pub fn Game.close_doors(edit self) {
   claim @trip == if (old @trip).is_over() { old @trip } else { departed(old @trip) }
+  claim if not (old @trip).is_over() { plan.after(old @trip, :close_doors) == @trip }
 
   if @trip.is_over() { return }
   missed_before = @trip.missed.size
