@@ -32,6 +32,27 @@ It needs a terminal of at least 80×24, and saves nothing.
 The top of the screen shows which side opens at each station, and the stops of those who wait
 there. You score a rider's points when they board, and lose twice that if they miss their stop.
 
+## Tips
+T suggests one step, chooses its rider and spot, and promises a final score if you go on following
+tips. G carries it out. If the promise is short of the full score, the tip also says how many presses
+of U lead back to a tip that promises all of it.
+
+Tips cost no points, but from its first tip a run is marked "with tips". It earns no stars, and the
+list of lines shows its score apart from your own best. R begins an unmarked run.
+
+A tip doesn't always find the best play. A low promise doesn't mean that a perfect run is impossible,
+and a later tip may promise more. The promise is:
+
+- never below what just closing the doors to the end would give, or what it was there before
+- the full score at the start of a line
+- at least 70% of that after any first push, and 85% after at least half of each line's
+- the best possible at the last station where riders board, once three or fewer pushes are left
+
+The way back leads to the latest position from which a perfect run is already known. That's no
+further back than your last tip for the full score in this run, or else its start, but a perfect run
+may be possible from somewhere nearer. A tip takes under two seconds (the slowest that was measured
+took a quarter of one), and the same keys always give the same tips.
+
 ## What's proved
 These hold for every crowd, in any call that returns.
 
@@ -61,8 +82,14 @@ These hold for every crowd, in any call that returns.
   Choosing a rider or a spot changes nothing in the trip.
 - Within a line's game, undo takes back every change to the trip, one at a time, however many there
   have been.
-- Going on to a station changes a line's best score just when it ends that line's first run, or a
-  better one.
+- Going on to a station changes your own best score just when it ends that line's first unmarked run,
+  or a better one. The same goes for marked runs and the best score with tips.
+- The step of a tip that's showing isn't refused, and carrying out the tip takes just that step. A
+  new tip in the same place, or after that step, promises at least as much, and if the line ends
+  there, the score is at least that.
+- Asking for a tip changes nothing in the trip, and no step to undo. A tip shows only in a marked
+  run. No push or departure changes the mark, and nor does undoing one. A restart clears it, and
+  undoing the restart brings back the mark that the earlier run had.
 
 The car's part of a boarding, a nudge or an arrival is also proved to end, and not to panic. That
 leaves out running out of memory, or of stack while a push follows its chain. Elsewhere, indexes and
@@ -72,8 +99,11 @@ arithmetic that the compiler can't prove safe are checked at run time.
 - Which key does what, and which rider and spot it chooses. The proofs of a move begin once those
   are chosen.
 - The screens, the warning about who would be stuck, and the riders' walk off.
-- That each line keeps its game, its steps to undo and its best score while you're at the list of
-  lines or on another line.
+- That each line keeps its game, its steps to undo and its best scores while you're at the list of
+  lines, on another line, or looking down the line.
+- How good a promise is: that it's no worse than closing the doors, the full score at the start, and
+  the best possible near the end. Every first push is tried for the 70% and the 85%, and timed.
+- That a tip is always found, and its way back.
 - The table of sizes, adding up a line's full score, and that each line has a perfect run.
 
 Of the colors, only the stops' are checked, and only for being different.
@@ -81,5 +111,7 @@ Of the colors, only the stops' are checked, and only for being different.
 ## The code
 The rules know nothing about the screen. In src/, push, spring, route and alight each have one rule,
 car puts them together, trip keeps the score, and lines has the puzzles. moves says what boarding
-and nudging have to do, for the claims alone. game and app hold the state of the interface, view has
-the keys, and the rest draw.
+and nudging have to do, for the claims alone. For tips, search proposes a plan with the help of
+outlook and position, solutions has a perfect one for each line, plan plays one by the real rules,
+and adviser keeps the promises. game and app hold the state of the interface, view has the keys, and
+the rest draw.

@@ -1,5 +1,5 @@
 // Asks the built program for a tip after every first push of every line. Those are the longest
-// searches, so this times them too.
+// searches, so this times them too. It takes about 20 s with --thorough, and longer without.
 import /src/car { Aim }
 import /src/game { Game }
 import /src/line { Line }
