@@ -162,7 +162,14 @@ pub fn Car.nudge(edit self, spot: Spot, aim: Aim) {
   if not @is_doorway(spot, 1) { fail Refusal.out_of_reach }
 
   first = @rider_at(spot) else fail Refusal.nobody_there
-  crowd = spring_back(pushed(@riders, @floor(), first, direction_of(aim, spot.side)), @floor())
+  squeezed = pushed(@riders, @floor(), first, direction_of(aim, spot.side))
+  crowd = spring_back(squeezed, @floor())
+
+  // Without this step, the proof about those who can't squeeze is a long search.
+  prove every i, rider in squeezed {
+    if is_rigid(rider.passenger) { crowd[i] == rider }
+  }
+
   if crowd == @riders { fail Refusal.springs_back }
   @riders = crowd
 }
