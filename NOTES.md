@@ -1,11 +1,13 @@
 # Notes
 
 ## Open questions
-The ticket for tips leaves these open. Each is decided as it says here.
+The ticket for bookmarks doesn't mention tips. Each of these is decided as it says here.
 
-- **Is R a step to undo if the player has had a tip, but hasn't moved yet?** Yes. It ends a marked
-  run, so U brings that run back. At the start of an unmarked run, R leaves nothing to undo.
-- **What does L do at the end of the line?** It opens as usual, and says that no stations are left.
+- **Does a bookmark carry the mark "with tips"?** Yes, if the run was marked at B. Otherwise B, R
+  and J would turn a marked run into stars, against rule 10. Undoing the jump that brought the mark
+  takes it away again. A tip that comes after B doesn't mark the bookmark.
+- **Does a jump to an unmarked bookmark clear the mark?** No, just as undoing a push doesn't. R and
+  then J goes on from that bookmark in an unmarked run.
 
 ## Rules that must always hold
 1. A push moves its whole chain or moves nobody, and it never moves anyone outside the chain.
@@ -23,6 +25,9 @@ The ticket for tips leaves these open. Each is decided as it says here.
 9. Asking for a tip or looking down the line moves nobody, and changes neither my pushes, my score
    nor my steps to undo.
 10. A run that's marked "with tips" never changes my stars or my own best score.
+11. After J, the station, the car, the queue, the pushes and the score are exactly as they were at
+    that line's last B, whatever I did in between.
+12. U straight after a jump puts me back exactly where I jumped from.
 
 ## Other rules
 - The attendant may nudge someone who already stands in an open doorway, and that uses up a push.
@@ -49,12 +54,18 @@ The ticket for tips leaves these open. Each is decided as it says here.
 - Whoever is still waiting when the doors close is left behind, and earns and costs nothing.
 - A rider is worth ten points for each cell of their smallest size. Half of a line's full score
   earns one star, three quarters two, and all of it three.
-- Undo has no limit, and takes back a departure or a restart too. Each line keeps its game and its
-  best finished score until the program ends.
-- Undo puts back the car, the queue, the pushes and the score, but not the chosen rider or spot.
+- Undo has no limit, and takes back a departure, a restart or a jump too. Each line keeps its game,
+  its bookmark and its best finished score until the program ends.
+- Undo and J put back the car, the queue, the pushes and the score, but not the chosen rider or spot.
+- R is a step to undo after a tip, even before any move, so U brings the marked run back. At the
+  start of an unmarked run, R leaves nothing to undo.
+- J does nothing in the bookmarked position, not even to the mark. That goes for the same position
+  reached in another order too, unless coats boarded in another order, since that settles who
+  springs back first.
+- A tip's way back counts a jump as one press of U, and may lead back past it.
 - A tip goes away when the trip changes, the run is restarted, or another rider or spot is chosen.
-  It stays through a refused push, a key that chooses what's already chosen, the help, the look down
-  the line and a visit to another line.
+  It stays through a refused push, a key that chooses what's already chosen, B, the help, the look
+  down the line and a visit to another line.
 - G does just what the keys for the tip's step would do. It does nothing with no tip showing, and T
   does nothing at the end of the line.
 - A tip's promise is kept whether its step is taken by G or by hand. Each line remembers its
@@ -65,6 +76,7 @@ The ticket for tips leaves these open. Each is decided as it says here.
 - A score counts as marked or not when the run ends. Undoing that end and asking for a tip doesn't
   take away a best score that was already earned.
 - Any key closes the look down the line, and does nothing else. Looking doesn't mark the run.
+- At the end of the line, L opens as usual, and says that no stations are left.
 - A key that's pressed while riders walk off skips the rest of that, and then does its usual job.
 - In a window that's smaller than 80×24, the game waits as it is, and of its keys only Q works.
 - Esc counts however soon the next key follows. So Alt and a letter, which a terminal sends in the
