@@ -22,6 +22,8 @@ pub data Tip { step: Step, promise: Int, way_back: Size? }
 // What one undo goes back to. A mark belongs to a whole run, so only a restart saves it.
 data Snapshot { trip: Trip, was_marked: Bool? = none }
 
+pub data Bookmark { trip: Trip }
+
 pub type Game {
   pub readonly trip: Trip,
   // A position in the queue, or none to nudge with empty hands.
@@ -34,6 +36,7 @@ pub type Game {
   pub readonly tip: Tip? = none,
   // Whether this run has had a tip.
   pub readonly is_marked: Bool = false,
+  pub readonly bookmark: Bookmark? = none,
   past: List<Snapshot> = [],
   adviser: Adviser,
 }
@@ -53,6 +56,9 @@ pub type Game {
   }
   claim every method { keeps_plans(old @adviser, @adviser) }
   claim every method except [ask_for_tip, undo, restart] { @is_marked == old @is_marked }
+  // A bookmark lasts until the next one, and is never at the end of the line.
+  claim every method except [set_bookmark] { @bookmark == old @bookmark }
+  claim if @bookmark is some(saved) { not saved.trip.is_over() }
 
 // Whether the attendant has the rider and the spot that the step needs.
 spec fn is_chosen(step: Step, trip: Trip, choice: Size?, spot: Spot) -> Bool {
@@ -65,6 +71,7 @@ spec fn is_chosen(step: Step, trip: Trip, choice: Size?, spot: Spot) -> Bool {
 
 pub fn Game.new(line: Line) -> Game {
   claim result.trip == Trip.new(line) and result.past.is_empty() and not result.is_marked
+  claim result.bookmark is none
 
   var game = Game { trip: Trip.new(line), adviser: Adviser.new(line) }
   game.choose_near(0)
@@ -277,4 +284,11 @@ pub fn Game.restart(edit self) {
   @tip = none
   @is_marked = false
   @choose_near(0)
+}
+
+pub fn Game.set_bookmark(edit self) {
+  claim self == Game { ..old self, bookmark: @bookmark }
+  claim @bookmark == if @trip.is_over() { old @bookmark } else { Bookmark { trip: @trip } }
+
+  if not @trip.is_over() { @bookmark = Bookmark { trip: @trip } }
 }

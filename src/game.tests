@@ -207,3 +207,13 @@ test "in any game, a promise never shrinks and the way back leads to a perfect t
     expect rewound.tip?.promise == full
   }
 }
+
+test "a bookmark leaves the tip, the refusal and the steps to undo as they are" {
+  var game = first_snow()
+  game.push(:left)
+  game.choose(none)
+  if each(true, false) { game.ask_for_tip() } else { game.push(:left) }
+  before = game
+  game.set_bookmark()
+  expect game.bookmark?.trip == before.trip and Game { ..game, bookmark: none } == before
+}

@@ -8,6 +8,9 @@ import ./rider { Rider }
 import ./trip { Trip }
 import ./wording
 
+// Between the longest line's name with its mark, and the score.
+const bookmark_column = 30
+
 const line_row = 1
 const floor_row = 5
 const platform_row = 15
@@ -17,6 +20,10 @@ pub fn draw(edit frame: Frame, game: Game) {
   frame.put(1, 0, trip.line.name, page.bold)
   if game.is_marked {
     frame.put(3 + trip.line.name.char_count(), 0, wording.mark, page.tip)
+  }
+
+  if game.bookmark is some(saved) {
+    frame.put(bookmark_column, 0, wording.bookmark(saved.trip), page.plain)
   }
 
   page.put_right(edit frame, 0, "Score {trip.score()} of {trip.line.full_score()}", page.bold)

@@ -100,6 +100,7 @@ fn handle_game_key(edit game: Game, key: Key) {
     :char('t') => game.ask_for_tip()
     :char('u') | :backspace => game.undo()
     :char('r') => game.restart()
+    :char('b') => game.set_bookmark()
     else => {}
   }
 }

@@ -164,6 +164,7 @@ const every_key: List<Text> = [
   "t",
   "g",
   "l",
+  "b",
   "?",
   "é",
   "\r",
@@ -296,6 +297,7 @@ test "each key for choosing, moving, pushing and undoing works in every form tha
   expect all_do(["u", "U", "\x7f", "\x08"], (edit game) => game.undo())
   expect all_do(["t", "T"], (edit game) => game.ask_for_tip())
   expect all_do(["r", "R"], (edit game) => game.restart())
+  expect all_do(["b", "B"], (edit game) => game.set_bookmark())
 }
 
 test "Shift and an arrow closes the help, as any key does" {
@@ -481,4 +483,45 @@ test "the way back ends at the latest perfect tip, or at the start of this run" 
   expect screen_after("1dt\rt").contains(": 1 press of U.")
   expect screen_after("1dt\rt\rt").contains(": 2 presses of U.")
   expect screen_after("tgtgr\r\rt").contains(": 2 presses of U.")
+}
+
+test "B shows the station and the score, and a new bookmark replaces the old" {
+  expect not screen_after("1w").contains("Bookmark")
+  expect screen_after("1wb").contains("Bookmark: Alder Street, 10")
+  expect screen_after("1wb1w\rb").contains("Bookmark: Bank, 20")
+  expect first_snow_after("5w5a2a\r\rb").contains("Bookmark: Cold Spring, -10")
+}
+
+test "a bookmark outlasts undo, a restart, the end of the line and another line" {
+  later: List<Text> = ["u", "r", "\r\r\r", "\r\r\rb", "\r\r\r\r1", "{escape}2wb{escape}1"]
+  expect screen_after("1wb{each(later)}").contains("Bookmark: Alder Street, 10")
+}
+
+test "B does nothing at the end of the line or on the list, and no other line gets its bookmark" {
+  expect game_after("1\r\r\rb") == game_after("1\r\r\r")
+  expect game_after("b") == game_after("")
+  expect screen_after("b{escape}2") == screen_after_all("2")
+}
+
+test "a bookmark hides nothing, at any station of any line" {
+  index = each(0..perfect_runs.size)
+  var app = App.new(), session = ui.Session.new((80, 24))
+  session.send_keys("{index + 1}t")
+  _ = render(edit session, edit app)
+  while not app.game().trip.is_over() {
+    trip = app.game().trip
+    label = "Bookmark: {trip.line.stations[trip.station].name}, {trip.score()}"
+    var bookmarked = copy app
+    bookmarked.game().set_bookmark()
+
+    // It's looked at beside the tip, and after the tip's step, which may end the line.
+    for keys in ["", "gt"] {
+      session.send_keys(keys)
+      without = render(edit session, edit app)
+      session.send_keys(keys)
+      screen = render(edit session, edit bookmarked)
+      expect screen.contains("  {label}  ")
+      expect screen.replace(label, " ".repeat(label.size)) == without
+    }
+  }
 }

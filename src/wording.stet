@@ -75,6 +75,10 @@ fn forecast(trip: Trip) -> Run {
 
 pub const mark = "with tips"
 
+pub fn bookmark(saved: Trip) -> Text {
+  "Bookmark: {saved.line.stations[saved.station].name}, {saved.score()}"
+}
+
 // Who, where and which aim.
 pub fn tip_step(trip: Trip, step: Step) -> Text {
   match step {
