@@ -44,8 +44,8 @@ pub type Game {
   claim every method except [undo, restart] {
     @past == if @trip == old @trip { old @past } else { old @past + [Snapshot { trip: old @trip }] }
   }
-  // Choosing, asking for a tip and watching riders walk off cost nothing and move nobody.
-  claim every method except [push, close_doors, undo, restart] { @trip == old @trip }
+  // Choosing, asking for a tip, bookmarking and watching riders walk off move nobody, and are free.
+  claim every method except [push, close_doors, undo, restart, jump] { @trip == old @trip }
   // A tip shows only in a marked run, while its step is chosen and leads on to its promise.
   claim if @tip is some(tip) {
     @is_marked
@@ -291,4 +291,16 @@ pub fn Game.set_bookmark(edit self) {
   claim @bookmark == if @trip.is_over() { old @bookmark } else { Bookmark { trip: @trip } }
 
   if not @trip.is_over() { @bookmark = Bookmark { trip: @trip } }
+}
+
+// Goes to the bookmark, as one step to undo.
+pub fn Game.jump(edit self) {
+  claim if @bookmark is some(saved) { @trip == saved.trip } else { self == old self }
+  claim if @trip == old @trip { self == old self }
+
+  saved = @bookmark else return
+  if saved.trip == @trip { return }
+  @tip = none
+  @past.push(Snapshot { trip: replace(edit @trip, saved.trip) })
+  @choose_near(@choice else 0)
 }

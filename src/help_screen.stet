@@ -26,15 +26,16 @@ const keys: List<(Text, Text)> = [
   ("T  G", "Ask for a tip, and carry it out (no stars for that run)"),
   ("L", "Look down the line, at who waits further on"),
   ("U  R", "Undo, or restart the line"),
+  ("B  J", "Bookmark this position, or jump to the bookmark"),
   ("Esc  Q", "Back to the list of lines, or quit"),
 ]
 
 pub fn draw(edit frame: Frame) {
   page.put_centered(edit frame, 0, "How to play", page.bold)
-  for row, text in rules.lines() { frame.put(1, 2 + row, text, page.plain) }
+  for row, text in rules.lines() { frame.put(1, 1 + row, text, page.plain) }
   for row, (key, action) in keys {
-    frame.put(7, 13 + row, key, page.bold)
-    frame.put(21, 13 + row, action, page.plain)
+    frame.put(7, 12 + row, key, page.bold)
+    frame.put(21, 12 + row, action, page.plain)
   }
 
   page.put_keys(edit frame, [("Any key", "back")])

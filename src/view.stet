@@ -101,6 +101,7 @@ fn handle_game_key(edit game: Game, key: Key) {
     :char('u') | :backspace => game.undo()
     :char('r') => game.restart()
     :char('b') => game.set_bookmark()
+    :char('j') => game.jump()
     else => {}
   }
 }

@@ -165,6 +165,7 @@ const every_key: List<Text> = [
   "g",
   "l",
   "b",
+  "j",
   "?",
   "é",
   "\r",
@@ -524,4 +525,99 @@ test "a bookmark hides nothing, at any station of any line" {
       expect screen.replace(label, " ".repeat(label.size)) == without
     }
   }
+}
+
+test "the help lists B and J, and still fits" {
+  rows = rows_of(screen_after("?"))
+  expect rows[0] == "How to play" and rows[1].starts_with("You score for everyone")
+  expect rows.last_items(3) == [
+    "B  J          Bookmark this position, or jump to the bookmark",
+    "Esc  Q        Back to the list of lines, or quit",
+    "Any key back",
+  ]
+}
+
+// Whether the screen shows all of those after these keys.
+fn shows(keys: Str, texts: [Str]) -> Bool {
+  screen = screen_after_all(keys)
+  texts.all(text => screen.contains(text))
+}
+
+test "a jump is one step to undo, with the earlier steps behind it" {
+  expect shows("11w1wb", ["Bookmark: Alder Street, 20"])
+  at_bank = "11w1wb1w\r"
+  expect shows(at_bank, ["[Bank ↓]", "Score 30 of"])
+
+  jumped = at_bank + each("j", "J")
+  expect shows(jumped, ["[Alder Street ↓]", "Score 20 of", "6 pushes left"])
+  trip = game_after(jumped).trip
+  expect trip.car.riders.size == 2 and trip.waiting.size == 4
+  expect shows("{jumped}u", ["[Bank ↓]", "Score 30 of"])
+  expect shows("{jumped}uu", ["[Alder Street ↓]", "Score 30 of", "5 pushes left"])
+}
+
+test "J leaves no step to undo with no bookmark, or at the bookmark" {
+  expect game_after("1j") == game_after("1") and not shows("1j", ["Bookmark"])
+  expect shows("1j1wbju", ["8 pushes left", "Bookmark: Alder Street, 10"])
+  expect game_after("1j1wbju").trip.car.riders.is_empty()
+  expect shows("1j1wbjuj", ["Score 10 of", "7 pushes left"])
+  expect game_after("1j1wbjuj").trip.car.riders.size == 1
+}
+
+test "a run that's finished from a bookmark earns its stars and its best score" {
+  bookmarked = "11w1w2w1w{right}1w1w\r1wb"
+  expect shows(bookmarked, ["Bookmark: Bank, 70"])
+  expect game_after("{bookmarked}r").trip.car.riders.is_empty()
+  expect shows("{bookmarked}rj\r\r", ["End of the line", "Score 70 of", "★ ☆ ☆"])
+  expect shows("{bookmarked}rj\r\r{escape}", ["★ ☆ ☆  70 of 130"])
+}
+
+test "a jump takes back who was carried, and who missed a stop" {
+  bookmarked = "11d1d1w1a1w\rb"
+  expect shows(bookmarked, ["Bookmark: Bank, 50"])
+  expect shows("{bookmarked}1w\r", ["[Canal ↓]", "Score 40 of", "1 missed this stop!"])
+  expect shows("{bookmarked}1w\rj\r\r", ["Score 50 of", "Carried: 5    Missed stops: 0"])
+}
+
+test "a jump squeezes a coat back to the size that it had" {
+  bookmarked = "{blocked_suitcase}b"
+  expect shows(bookmarked, ["Bookmark: Car Rental, 40"])
+  coat = game_after(bookmarked).trip.car.riders[2].place
+  expect (coat.width(), coat.depth(), coat.bottom) == (2, 1, 4)
+
+  sprung = game_after("{bookmarked}0d").trip.car.riders[2].place
+  expect (sprung.width(), sprung.depth()) == (2, 2) and shows("{bookmarked}0d", ["2 pushes left"])
+
+  trip = game_after("{bookmarked}0dj").trip
+  expect trip.car.riders[2].place == coat and trip.pushes_left == 3
+  expect trip.waiting.map(passenger => passenger.kind) == [:suitcase]
+}
+
+test "J works from the end of the line, and U goes back there" {
+  ended = "11wb1wb\r\r\r"
+  expect shows("{ended}b", ["End of the line", "Score 20 of", "Bookmark: Alder Street, 20"])
+  expect shows("{ended}bj", ["[Alder Street ↓]", "Score 20 of", "6 pushes left"])
+  expect screen_after_all("{ended}bju") == screen_after_all("{ended}x")
+}
+
+test "each line has its own bookmark, and J does nothing on the list" {
+  at_list = "11wb\r\r\r{escape}"
+  expect screen_after_all("{at_list}j") == screen_after_all(at_list)
+  expect game_after("{at_list}j") == game_after(at_list)
+  expect screen_after_all("{at_list}2j") == screen_after_all("2")
+
+  again = "{at_list}2j{escape}1"
+  expect game_after(again).trip.car.riders.is_empty()
+  expect game_after("{again}j").trip.car.riders.size == 1 and shows("{again}j", ["Score 10 of"])
+}
+
+test "like undo, a jump keeps the chosen rider and spot" {
+  jumped = game_after("1bw3{right}j")
+  expect jumped.choice == 2 and jumped.spot.column == 2
+  expect game_after("1wwwwbr6j").choice == 1  // Only two are waiting there.
+}
+
+test "a jump takes a tip away, unless it changes nothing" {
+  expect not shows("1bwtj", ["Tip:"])
+  expect game_after("1wbtj") == game_after("1wbt")
 }
