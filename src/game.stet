@@ -19,10 +19,12 @@ pub type Outcome =
 // If the promise is short of the full score, `way_back` undos lead to a tip that promises it all.
 pub data Tip { step: Step, promise: Int, way_back: Size? }
 
-// What one undo goes back to. A mark belongs to a whole run, so only a restart saves it.
-data Snapshot { trip: Trip, was_marked: Bool? = none }
+// What one undo goes back to. A mark belongs to a whole run, so it's saved only by a restart, or by
+// a jump that brings one.
+data Snapshot { trip: Trip, was_marked: Bool? = none, is_restart: Bool = false }
 
-pub data Bookmark { trip: Trip }
+// A position that was reached with tips keeps its mark, so that it can't lead to stars.
+pub data Bookmark { trip: Trip, is_marked: Bool }
 
 pub type Game {
   pub readonly trip: Trip,
@@ -34,14 +36,14 @@ pub type Game {
   pub readonly replay: List<Scene> = [],
   // The tip that's showing.
   pub readonly tip: Tip? = none,
-  // Whether this run has had a tip.
+  // Whether this run has had a tip, or has jumped to a bookmark from a run that had.
   pub readonly is_marked: Bool = false,
   pub readonly bookmark: Bookmark? = none,
   past: List<Snapshot> = [],
   adviser: Adviser,
 }
   // Whatever changes the trip leaves one more step to undo, and no step is ever dropped.
-  claim every method except [undo, restart] {
+  claim every method except [undo, restart, jump] {
     @past == if @trip == old @trip { old @past } else { old @past + [Snapshot { trip: old @trip }] }
   }
   // Choosing, asking for a tip, bookmarking and watching riders walk off move nobody, and are free.
@@ -55,7 +57,7 @@ pub type Game {
       and @adviser.can_reach(@trip, tip.promise)
   }
   claim every method { keeps_plans(old @adviser, @adviser) }
-  claim every method except [ask_for_tip, undo, restart] { @is_marked == old @is_marked }
+  claim every method except [ask_for_tip, undo, restart, jump] { @is_marked == old @is_marked }
   // A bookmark lasts until the next one, and is never at the end of the line.
   claim every method except [set_bookmark] { @bookmark == old @bookmark }
   claim if @bookmark is some(saved) { not saved.trip.is_over() }
@@ -157,11 +159,11 @@ fn Game.way_back(self) -> Size? {
   claim if result is some(undos) {
     1 <= undos <= @past.size
       and @adviser.knows_perfect_run(@past[@past.size - undos].trip)
-      and every i in @past.size - undos..@past.size { @past[i].was_marked is none }
+      and every i in @past.size - undos..@past.size { not @past[i].is_restart }
   }
 
   for index, snapshot in reverse @past {
-    if snapshot.was_marked is not none { break }  // That was an earlier run.
+    if snapshot.is_restart { break }  // That was an earlier run.
     if @adviser.knows_perfect_run(snapshot.trip) { return @past.size - index }
   }
 
@@ -273,12 +275,16 @@ pub fn Game.restart(edit self) {
     == if @trip == old @trip and not old @is_marked {
       old @past
     } else {
-      old @past + [Snapshot { trip: old @trip, was_marked: old @is_marked }]
+      old @past + [Snapshot { trip: old @trip, was_marked: old @is_marked, is_restart: true }]
     }
 
   fresh = Trip.new(@trip.line)
   if @trip != fresh or @is_marked {
-    @past.push(Snapshot { trip: replace(edit @trip, fresh), was_marked: @is_marked })
+    @past.push(Snapshot {
+      trip: replace(edit @trip, fresh),
+      was_marked: @is_marked,
+      is_restart: true,
+    })
   }
 
   @tip = none
@@ -288,19 +294,33 @@ pub fn Game.restart(edit self) {
 
 pub fn Game.set_bookmark(edit self) {
   claim self == Game { ..old self, bookmark: @bookmark }
-  claim @bookmark == if @trip.is_over() { old @bookmark } else { Bookmark { trip: @trip } }
+  claim @bookmark
+    == if @trip.is_over() { old @bookmark } else { Bookmark { trip: @trip, is_marked: @is_marked } }
 
-  if not @trip.is_over() { @bookmark = Bookmark { trip: @trip } }
+  if not @trip.is_over() { @bookmark = Bookmark { trip: @trip, is_marked: @is_marked } }
 }
 
 // Goes to the bookmark, as one step to undo.
 pub fn Game.jump(edit self) {
   claim if @bookmark is some(saved) { @trip == saved.trip } else { self == old self }
-  claim if @trip == old @trip { self == old self }
+  claim if @trip == old @trip {
+    self == old self
+  } else {
+    @is_marked == (old @is_marked or @bookmark?.is_marked == true)
+      and @past
+        == old @past + [
+          Snapshot {
+            trip: old @trip,
+            was_marked: if @is_marked == old @is_marked { none } else { old @is_marked },
+          },
+        ]
+  }
 
   saved = @bookmark else return
   if saved.trip == @trip { return }
+  was_marked: Bool? = if saved.is_marked and not @is_marked { false } else { none }
   @tip = none
-  @past.push(Snapshot { trip: replace(edit @trip, saved.trip) })
+  @past.push(Snapshot { trip: replace(edit @trip, saved.trip), was_marked })
+  if saved.is_marked { @is_marked = true }
   @choose_near(@choice else 0)
 }

@@ -165,7 +165,18 @@ test "a restart clears the mark even before the first move, and can be undone" {
   expect game.is_marked and game.past.is_empty()
 }
 
-type Action = ask | follow | choose(u8) | move_on | push(Aim) | close_doors | undo | restart
+type Action =
+  | ask
+  | follow
+  | choose(u8)
+  | move_on
+  | push(Aim)
+  | close_doors
+  | undo
+  | restart
+  | bookmark
+  | jump
+
 type Actions = List<Action> where it.size <= 30
 
 fn Game.act(edit self, action: Action) {
@@ -182,6 +193,8 @@ fn Game.act(edit self, action: Action) {
     :close_doors => @close_doors()
     :undo => @undo()
     :restart => @restart()
+    :bookmark => @set_bookmark()
+    :jump => @jump()
   }
 }
 

@@ -621,3 +621,33 @@ test "a jump takes a tip away, unless it changes nothing" {
   expect not shows("1bwtj", ["Tip:"])
   expect game_after("1wbtj") == game_after("1wbt")
 }
+
+test "a bookmark from a marked run earns no stars, even after a restart" {
+  restart: List<Text> = ["r", "\r\r\r{escape}1"]
+  jumped = "1{"tg".repeat(9)}b{each(restart)}j"
+  expect shows(jumped, ["with tips", "Score 70 of"])
+  list = screen_after_all("{jumped}\r\r{escape}")
+  expect list.contains("with tips") and not list.contains("★") and not list.contains("of 130")
+}
+
+test "undoing a jump takes away the mark that it brought, and no other" {
+  expect screen_after("wtbrju") == screen_after("wtbr")
+  expect shows("1wtbrjwu", ["with tips"])
+  expect shows("1wbwjtu", ["with tips", "Score 20 of"])
+  expect shows("1wtbwju", ["with tips", "Score 20 of"])
+}
+
+test "a jump to an unmarked bookmark keeps the mark, until a restart" {
+  expect shows("1wbtgj", ["with tips", "Score 10 of"])
+  expect shows("1wbtgrj\r\r\r{escape}", ["10 of 130"])
+}
+
+test "a marked bookmark doesn't mark a run that's already in its position" {
+  expect game_after("1wtbrwj") == game_after("1wtbrw")
+}
+
+test "the way back counts a jump as one press of U, even if it brought the mark" {
+  expect shows("1\r\rbrjt", [": 1 press of U."])
+  expect shows("1\rtbr\r\rjt", [": 3 presses of U."])
+  expect shows("1\rtbr\r\rjtuuut", ["It promises 130."])
+}
