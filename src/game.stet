@@ -4,6 +4,7 @@ import ./car { Aim, Refusal, Spot }
 import ./line { Line }
 import ./moves { boarded, nudged }
 import ./plan { Step }
+import ./position
 import ./rider { Passenger, Rider }
 import ./trip { OutOfPushes, Trip }
 import ./walk_off { Scene }
@@ -302,7 +303,13 @@ pub fn Game.set_bookmark(edit self) {
 
 // Goes to the bookmark, as one step to undo.
 pub fn Game.jump(edit self) {
-  claim if @bookmark is some(saved) { @trip == saved.trip } else { self == old self }
+  claim @trip
+    == if @bookmark is some(saved) and not position.is_same(saved.trip, old @trip) {
+      saved.trip
+    } else {
+      old @trip
+    }
+
   claim if @trip == old @trip {
     self == old self
   } else {
@@ -317,7 +324,7 @@ pub fn Game.jump(edit self) {
   }
 
   saved = @bookmark else return
-  if saved.trip == @trip { return }
+  if position.is_same(saved.trip, @trip) { return }
   was_marked: Bool? = if saved.is_marked and not @is_marked { false } else { none }
   @tip = none
   @past.push(Snapshot { trip: replace(edit @trip, saved.trip), was_marked })

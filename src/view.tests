@@ -651,3 +651,17 @@ test "the way back counts a jump as one press of U, even if it brought the mark"
   expect shows("1\rtbr\r\rjt", [": 3 presses of U."])
   expect shows("1\rtbr\r\rjtuuut", ["It promises 130."])
 }
+
+test "J does nothing in the bookmarked position, even if it was reached in another order" {
+  // A commuter for D goes to the left and one for C to the right, and then the one for C goes
+  // first.
+  reordered = "11a2{right}db" + "r3d{left}1a"
+  game = game_after(reordered)
+  expect game.bookmark?.trip != game.trip
+  expect game_after("{reordered}j") == game
+}
+
+test "J goes back from a position that differs only in the pushes, the queue's order or the score" {
+  (bookmarked, other) = each(("w", "rw0d{right}a"), ("1w", "r4w"), ("\r", "r5w\r"))
+  expect game_after("1{bookmarked}b{other}j").trip == game_after("1{bookmarked}").trip
+}
