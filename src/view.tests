@@ -665,3 +665,55 @@ test "J goes back from a position that differs only in the pushes, the queue's o
   (bookmarked, other) = each(("w", "rw0d{right}a"), ("1w", "r4w"), ("\r", "r5w\r"))
   expect game_after("1{bookmarked}b{other}j").trip == game_after("1{bookmarked}").trip
 }
+
+// What the player can tell of a position, with nothing taken from the code that compares two.
+fn seen(game: Game) -> Text {
+  trip = game.trip
+  car = trip.car.riders.map(rider => "{rider}").sorted()
+  "{trip.station} {car} {trip.waiting} {trip.pushes_left} {trip.score()} {trip.carried.size} {trip.missed.size}"
+}
+
+const wandering: List<Text> = [
+  "w",
+  "a",
+  "2d",
+  "0a",
+  right,
+  "\r",
+  "\r",
+  "u",
+  "r",
+  "tg",
+  "b",
+  "b",
+  "j",
+  "{escape}1",
+  "{escape}2",
+]
+
+test "after any keys, J goes to that line's last B, and U comes straight back" (choices: List<u8>) {
+  var app = App.new(), session = ui.Session.new((80, 24)), bookmarked = Map<Int, (Text, Bool)>()
+  app.play()
+  for choice in choices.first_items(40) {
+    keys = wandering[choice % wandering.size]
+    if keys == "b" and app.screen is :game and not app.game().trip.is_over() {
+      bookmarked[app.selected] = (seen(app.game()), app.game().is_marked)
+    }
+
+    session.send_keys(keys, uses_alt: false)
+    _ = render(edit session, edit app)
+
+    for index, entry in app.entries {
+      before = entry.game
+      var game = copy before
+      game.jump()
+      (position, had_tips) = bookmarked.get(index) else (seen(before), false)
+      expect seen(game) == position
+      if position == seen(before) { continue }
+
+      expect game.is_marked == (before.is_marked or had_tips)
+      game.undo()
+      expect game.trip == before.trip and game.is_marked == before.is_marked
+    }
+  }
+}

@@ -9,7 +9,9 @@ fn main() {
   player.wait_for("Score 0 of 130")
   player.press("w")
   player.wait_for("Score 10 of 130")
-  player.press("\r\r\r")
+  player.press("b\r\r\r")
   player.wait_for("Carried: 1")
+  player.press("j")
+  player.wait_for("7 pushes left")
   player.quit()
 }
