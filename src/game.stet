@@ -331,3 +331,19 @@ pub fn Game.jump(edit self) {
   if saved.is_marked { @is_marked = true }
   @choose_near(@choice else 0)
 }
+
+// Undo straight after a jump goes back to just where the player was.
+pub proof fn jump_is_undone(game: Game) {
+  claim if jump_and_undo(game) is some(back) {
+    back.trip == game.trip and back.is_marked == game.is_marked and back.past == game.past
+  }
+}
+
+// This is for that claim alone. It returns none if the jump goes nowhere.
+fn jump_and_undo(game: Game) -> Game? {
+  var next = copy game
+  next.jump()
+  if next.trip == game.trip { return none }
+  next.undo()
+  next
+}

@@ -32,6 +32,8 @@ pub fn is_same(a: Trip, b: Trip) -> Bool {
       and is_permutation(a.missed, b.missed)
   }
 
+  proof permutation_sum(a.carried, b.carried, passenger => passenger.kind.fare)
+  proof permutation_sum(a.missed, b.missed, passenger => passenger.kind.fare)
   Position.new(a) == Position.new(b)
     and a.waiting == b.waiting
     and in_order(a.carried) == in_order(b.carried)
