@@ -26,11 +26,22 @@ It needs a terminal of at least 80×24, and saves nothing.
 | Enter | Close the doors, and go to the next station |
 | T, G | Ask for a tip, carry it out |
 | L | Look down the line, at each later station and who waits there |
+| B, J | Bookmark this position, jump to the bookmark |
 | U or Backspace, R | Undo, restart |
 | ? or H, Esc, Q | Help, the list of lines, quit |
 
 The top of the screen shows which side opens at each station, and the stops of those who wait
 there. You score a rider's points when they board, and lose twice that if they miss their stop.
+
+## Bookmarks
+B bookmarks the station, the car, the queue, the pushes left and the score, and the top row then
+says so, as in "Bookmark: Bank, 70". Each line has one bookmark, which lasts until your next B there
+or until you quit. B does nothing at the end of the line.
+
+J jumps to the bookmark from anywhere on that line, the end included. It costs no push, and is one
+step to undo, unless you're there already. A run that's finished from a bookmark earns its stars and
+best score like any other. But if the run was marked "with tips" at B, the jump brings that mark
+along, and no jump clears one.
 
 ## Tips
 T suggests one step, chooses its rider and spot, and promises a final score if you go on following
@@ -90,6 +101,13 @@ These hold for every crowd, in any call that returns.
 - Asking for a tip changes nothing in the trip, and no step to undo. A tip shows only in a marked
   run. No push or departure changes the mark, and nor does undoing one. A restart clears it, and
   undoing the restart brings back the mark that the earlier run had.
+- Bookmarking saves the trip and its mark, except at the end of the line, and changes nothing else.
+  Nothing else in a line's game changes its bookmark.
+- A jump puts back the bookmarked trip exactly, as one more step to undo. It does nothing only if
+  there's no bookmark, or if the station, everyone's place, the queue, the pushes, the score and who
+  was carried or missed a stop are already the same.
+- A jump that goes anywhere leaves the run marked just if it or the bookmark was. Undo straight after
+  it brings back the trip, the mark and the steps to undo that you jumped from.
 
 The car's part of a boarding, a nudge or an arrival is also proved to end, and not to panic. That
 leaves out running out of memory, or of stack while a push follows its chain. Elsewhere, indexes and
@@ -99,8 +117,9 @@ arithmetic that the compiler can't prove safe are checked at run time.
 - Which key does what, and which rider and spot it chooses. The proofs of a move begin once those
   are chosen.
 - The screens, the warning about who would be stuck, and the riders' walk off.
-- That each line keeps its game, its steps to undo and its best scores while you're at the list of
-  lines, on another line, or looking down the line.
+- That each line keeps its game, its steps to undo, its bookmark and its best scores while you're at
+  the list of lines, on another line, or looking down the line.
+- That a jump does nothing when you've reached the bookmarked position in another order.
 - How good a promise is: that it's no worse than closing the doors, the full score at the start, and
   the best possible near the end. Every first push is tried for the 70% and the 85%, and timed.
 - That a tip is always found, and its way back.
@@ -113,5 +132,5 @@ The rules know nothing about the screen. In src/, push, spring, route and alight
 car puts them together, trip keeps the score, and lines has the puzzles. moves says what boarding
 and nudging have to do, for the claims alone. For tips, search proposes a plan with the help of
 outlook and position, solutions has a perfect one for each line, plan plays one by the real rules,
-and adviser keeps the promises. game and app hold the state of the interface, view has the keys, and
-the rest draw.
+and adviser keeps the promises. position also tells whether a jump would change anything. game and
+app hold the state of the interface, view has the keys, and the rest draw.
