@@ -65,22 +65,24 @@ may be possible from somewhere nearer. A tip takes under two seconds (the slowes
 took a quarter of one), and the same keys always give the same tips.
 
 ## What's proved
-These hold for every crowd, in any call that returns.
+These hold for every crowd, as long as the program doesn't crash or hang. The "position" is what a
+bookmark saves: the station, the car, the queue, the pushes left and the score. The "mark" is the
+label "with tips".
 
 - A push of one cell moves or squeezes everyone in its chain, and nobody else. It jams only if the
   crowd has no legal way to take that one push.
-- Boarding is a push on the newcomer for each cell of their depth, and then one to the side if
-  that's the aim. A nudge is one push on whoever stands at the spot. Everyone ends up just where
+- Boarding pushes the newcomer in, a cell at a time, until they're inside, and then once to the side
+  if you aimed there. A nudge is one push on whoever stands at the spot. Everyone ends up just where
   those pushes leave them, once coats have sprung back.
 - A move is refused only if the line has ended, no pushes are left, the spot isn't in an open door
   that's wide enough, one of its pushes jams, or a nudge finds nobody or would change nothing. A
-  refused move changes nothing in the trip.
+  refused move leaves the position as it was.
 - Those who can't squeeze go just where they're aimed. Boarding straight into a clear doorway never
   jams, and disturbs nobody. A puffer coat is never refused for its step to the side.
 - Nobody is ever below their stated size, on top of someone else or in a wall, and luggage keeps its
   shape. No push loses a rider or changes their stop.
-- After every move and every stop, no coat is still squeezed beside free room. The coat that boarded
-  first grows first, and tries left, right, up and down in that order.
+- After every move and every stop, no coat stays squeezed if it has room to grow along a whole side.
+  The coat that boarded first grows first, and tries left, right, up and down in that order.
 - As the train arrives, a rider gets off only if their stop has come and a wide enough path leads
   right up to an open door, once those ahead have left. Anyone whose stop has come and who stays
   aboard had no such path at that moment. No boarding or nudge lets anyone off.
@@ -90,35 +92,41 @@ These hold for every crowd, in any call that returns.
 - On the five lines, each station but the last allows a push for everyone waiting, and two more.
   Each boarding or nudge uses one, and none carries over.
 - Closing the doors takes the train just one station on, and the line ends only at its last one.
-  Choosing a rider or a spot changes nothing in the trip.
-- Within a line's game, undo takes back every change to the trip, one at a time, however many there
-  have been.
-- Going on to a station changes your own best score just when it ends that line's first unmarked run,
-  or a better one. The same goes for marked runs and the best score with tips.
-- The step of a tip that's showing isn't refused, and carrying out the tip takes just that step. A
-  new tip in the same place, or after that step, promises at least as much, and if the line ends
-  there, the score is at least that.
-- Asking for a tip changes nothing in the trip, and no step to undo. A tip shows only in a marked
-  run. No push or departure changes the mark, and nor does undoing one. A restart clears it, and
-  undoing the restart brings back the mark that the earlier run had.
-- Bookmarking saves the trip and its mark, except at the end of the line, and changes nothing else.
-  Nothing else in a line's game changes its bookmark.
-- A jump puts back the bookmarked trip exactly, as one more step to undo. It does nothing only if
-  there's no bookmark, or if the station, everyone's place, the queue, the pushes, the score and who
-  was carried or missed a stop are already the same.
-- A jump that goes anywhere leaves the run marked just if it or the bookmark was. Undo straight after
-  it brings back the trip, the mark and the steps to undo that you jumped from.
+  Choosing a rider or a spot doesn't change the position.
+- Undo takes back every change to the position, one at a time, however many there have been.
+- When a run ends, its score becomes your best on that line if it's the first or a higher one. A
+  marked run counts only toward the best score with tips, and an unmarked one only toward your own.
+- A tip's step is never refused, and carrying out the tip takes just that step. If that ends the
+  line, you score at least what it promised. A new tip promises at least as much, whether you ask
+  after that step, or after undo or a jump has brought you back to where you asked before.
+- Asking for a tip changes neither the position nor the steps to undo.
+- A tip shows only in a marked run. Pushing, closing the doors and undoing either one leave the mark
+  as it is. A restart clears it, and undoing the restart brings back the earlier run, marked as it
+  was.
+- Bookmarking saves the position and whether the run is marked, and changes nothing else. It does
+  nothing at the end of the line. No move, tip, undo, restart or jump changes the bookmark.
+- A jump puts back the bookmarked position exactly, as one more step to undo. It does nothing only
+  if there's no bookmark, or you're in that position already, with the same riders carried and the
+  same stops missed.
+- After a jump to another position, the run is marked if it or the bookmark was, and otherwise not.
+  Undo straight after that jump brings back the position, the mark and the steps to undo that you
+  had before it.
 
-The car's part of a boarding, a nudge or an arrival is also proved to end, and not to panic. That
-leaves out running out of memory, or of stack while a push follows its chain. Elsewhere, indexes and
-arithmetic that the compiler can't prove safe are checked at run time.
+It isn't proved that a run stays marked from its first tip until a restart, and there's one case
+where it doesn't. Undoing a jump that brought the mark clears it, even if you asked for a tip after
+that jump (see REVIEWS.md).
+
+Working out where everyone goes in a boarding, a nudge or an arrival is also proved never to hang or
+crash, unless it runs out of memory or stack. The rest of the program isn't. There, an index or a
+sum that the compiler can't prove safe is checked as the program runs.
 
 ## What's only tested
 - Which key does what, and which rider and spot it chooses. The proofs of a move begin once those
   are chosen.
-- The screens, the warning about who would be stuck, and the riders' walk off.
-- That each line keeps its game, its steps to undo, its bookmark and its best scores while you're at
-  the list of lines, on another line, or looking down the line.
+- The screens, including a tip's words, the stars that are shown, the warning about who would be
+  stuck, and the riders' walk off.
+- That each line keeps its position, its mark, its steps to undo, its bookmark and its best scores
+  while you're at the list of lines, on another line, or looking down the line.
 - That a jump does nothing when you've reached the bookmarked position in another order.
 - How good a promise is: that it's no worse than closing the doors, the full score at the start, and
   the best possible near the end. Every first push is tried for the 70% and the 85%, and timed.
