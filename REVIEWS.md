@@ -40,3 +40,49 @@ puts back. Each case starts in a fresh program, with Sunday Shuttle just opened.
 - Windows from 1×1 to 300×100, Ctrl-Z and back, a closed terminal, no terminal, the keypad, Caps
   Lock and Num Lock, pasted text, the mouse, and letters that aren't ASCII.
 - A long game. With 6,000 steps to undo, a key takes 8 ms and the program holds 34 MB.
+
+## 2027-01-08, a second look, at 3b8f089
+One more small bug. The code hasn't changed since the review above, so its two are still open. Each
+case starts in a fresh program, with the line just opened.
+
+### Bugs
+1. **U and J swap empty hands for the first rider, so trying a nudge again boards someone.**
+   - Input: on Sunday Shuttle, 1, W, 0, D, U, A. That nudges a commuter to the right, takes it back,
+     and tries the left.
+   - Right: empty hands are still chosen after U, so A nudges, and the score stays at 10. NOTES.md
+     leaves the chosen rider and spot out of what U and J put back, and 1, W, 3, W, U does stay on 3.
+     Empty hands were chosen both before and after the step that was undone.
+   - Seen: U chooses rider 1, and A boards them, for a score of 20. J does the same, as in 1, W, B,
+     0, D, J, D. The spot can move too: on Airport Link, 1, W, 0, D, →, U chooses the suitcase, and
+     goes back to the left of the door.
+
+### For the owner to decide
+- **Should the way back look nearer before it sends you to the start?** README.md allows this, but
+  it can cost a good run, and there's no redo. On Rush Hour, play the first 30 steps of the perfect
+  run in src/solutions.stet by hand, then Enter, T. The way back is 31 presses of U, yet after just
+  one, T promises all 580. Or play 26 steps, and T promises 580. Then U, T promises 570 and asks for
+  25 presses, though the step that was just undone leads to the 580.
+- **Should Q ask first?** It's next to W, A and 1, and one press ends the program, with every game,
+  bookmark and star.
+- **Should a held Enter stop at the end of the line?** It goes on through the list, and finishes the
+  other lines too. Thirty presses on Sunday Shuttle ended a game that I'd left on First Snow, and
+  gave all five lines a best score. Opening First Snow and four presses of U brought that game back.
+- **Should Shift+Tab leave the line on the Linux console?** Elsewhere it goes back along the queue.
+  There it can be sent as Esc and Tab, which opens the list, so 3, W then boards on Airport Link.
+  That follows from the rule for Esc in NOTES.md.
+- **Should two stars always say "there was room for one more"?** They do so right above "Left on a
+  platform: 0", where the points were lost to a missed stop.
+
+### What I tried
+All of this was on the built program.
+- 240 runs that began with part of a perfect run, to fill the car, and went on at random. In 581
+  arrivals, the warnings about stuck riders, the counts and the points lost agreed with who stayed.
+- The riders' walk off in those, frame by frame. All 3,572 went a cell at a time, and moved nobody.
+- 1,421 tips in those. Typing a push as the tip's words gave it did what G did, and no tip took half
+  a second.
+- A first tip after each step of each perfect run, played by hand. It promised the full score, except
+  in the first 25 steps of Rush Hour, where it promised 520 to 570 of 580.
+- The function, cursor and keypad keys that terminfo lists for eight terminals. Only rxvt's F21, F22
+  and Shift+Find swallow the next key. Also 3,000 arrows in a burst, and keys during a tip's search.
+- Sixteen colors and none, signals during a search, a window that shrinks during the walk, and
+  piped input or output.
