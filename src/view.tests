@@ -637,6 +637,23 @@ test "undoing a jump takes away the mark that it brought, and no other" {
   expect shows("1wtbwju", ["with tips", "Score 20 of"])
 }
 
+test "undoing a jump keeps the mark of a tip that came after it" {
+  expect shows("1tbr1wjtu", ["with tips", "Score 10 of"])
+  expect game_after("1tbr1wjtu").trip.car.riders.size == 1
+  list = screen_after("tbr1wjtu\r\r\r{escape}")
+  expect list.contains("10 with tips") and not list.contains("of 130")
+}
+
+test "undoing a jump takes its mark away if only another run had a tip" {
+  expect not shows("1tbr1wju", ["with tips"])
+  expect shows("1tbr1wju\r\r\r{escape}", ["10 of 130"])
+  expect shows("1tbr1wjrtuu", ["Score 10 of"]) and not shows("1tbr1wjrtuu", ["with tips"])
+}
+
+test "a tip after a jump still counts once a restart has been undone" {
+  expect shows("1tbr1wjtruu", ["with tips", "Score 10 of"])
+}
+
 test "a jump to an unmarked bookmark keeps the mark, until a restart" {
   expect shows("1wbtgj", ["with tips", "Score 10 of"])
   expect shows("1wbtgrj\r\r\r{escape}", ["10 of 130"])
