@@ -20,9 +20,11 @@ pub type Outcome =
 // If the promise is short of the full score, `way_back` undos lead to a tip that promises it all.
 pub data Tip { step: Step, promise: Int, way_back: Size? }
 
-// What one undo goes back to. A mark belongs to a whole run, so it's saved only by a restart, or by
-// a jump that brings one.
-data Snapshot { trip: Trip, was_marked: Bool? = none, is_restart: Bool = false }
+// A move is a push or a departure. A mark belongs to a whole run, so no move changes it.
+type Change = move | jump(brought_mark: Bool) | restart(was_marked: Bool, had_tip: Bool)
+
+// What one undo goes back to, and what it takes back.
+data Snapshot { trip: Trip, change: Change }
 
 // A position that was reached with tips keeps its mark, so that it can't lead to stars.
 pub data Bookmark { trip: Trip, is_marked: Bool }
@@ -39,13 +41,19 @@ pub type Game {
   pub readonly tip: Tip? = none,
   // Whether this run has had a tip, or has jumped to a bookmark from a run that had.
   pub readonly is_marked: Bool = false,
+  has_had_tip: Bool = false,
   pub readonly bookmark: Bookmark? = none,
   past: List<Snapshot> = [],
   adviser: Adviser,
 }
   // Whatever changes the trip leaves one more step to undo, and no step is ever dropped.
   claim every method except [undo, restart, jump] {
-    @past == if @trip == old @trip { old @past } else { old @past + [Snapshot { trip: old @trip }] }
+    @past
+      == if @trip == old @trip {
+        old @past
+      } else {
+        old @past + [Snapshot { trip: old @trip, change: :move }]
+      }
   }
   // Choosing, asking for a tip, bookmarking and watching riders walk off move nobody, and are free.
   claim every method except [push, close_doors, undo, restart, jump] { @trip == old @trip }
@@ -59,6 +67,13 @@ pub type Game {
   }
   claim every method { keeps_plans(old @adviser, @adviser) }
   claim every method except [ask_for_tip, undo, restart, jump] { @is_marked == old @is_marked }
+  // A run that has had a tip is marked for as long as it lasts, and when an undo brings it back.
+  claim if @tip is not none { @has_had_tip }
+  claim every method except [ask_for_tip, undo, restart] { @has_had_tip == old @has_had_tip }
+  claim if @has_had_tip { @is_marked }
+  claim every snapshot in @past {
+    if snapshot.change is :restart(was_marked, true) { was_marked }
+  }
   // A bookmark lasts until the next one, and is never at the end of the line.
   claim every method except [set_bookmark] { @bookmark == old @bookmark }
   claim if @bookmark is some(saved) { not saved.trip.is_over() }
@@ -152,6 +167,7 @@ pub fn Game.ask_for_tip(edit self) {
 
   way_back = if advice.promise < @trip.line.full_score() { @way_back() } else { none }
   @is_marked = true
+  @has_had_tip = true
   @tip = Tip { step: advice.step, promise: advice.promise, way_back }
 }
 
@@ -160,11 +176,11 @@ fn Game.way_back(self) -> Size? {
   claim if result is some(undos) {
     1 <= undos <= @past.size
       and @adviser.knows_perfect_run(@past[@past.size - undos].trip)
-      and every i in @past.size - undos..@past.size { not @past[i].is_restart }
+      and every i in @past.size - undos..@past.size { @past[i].change is not :restart(_, _) }
   }
 
   for index, snapshot in reverse @past {
-    if snapshot.is_restart { break }  // That was an earlier run.
+    if snapshot.change is :restart(_, _) { break }  // That was an earlier run.
     if @adviser.knows_perfect_run(snapshot.trip) { return @past.size - index }
   }
 
@@ -215,7 +231,7 @@ pub fn Game.push(edit self, aim: Aim) {
   }
 
   @outcome = :pushed(jostled)
-  @past.push(Snapshot { trip: before })
+  @past.push(Snapshot { trip: before, change: :move })
 }
 
 // Where a push from the attendant's spot leaves everyone. With empty hands, it's a nudge.
@@ -234,7 +250,7 @@ pub fn Game.close_doors(edit self) {
   if @trip.is_over() { return }
   missed_before = @trip.missed.size
   @tip = none
-  @past.push(Snapshot { trip: @trip })
+  @past.push(Snapshot { trip: @trip, change: :move })
   exits = @trip.depart().exits
   @choose_near(0)
   @outcome = :arrived(exits.size, @trip.missed.size - missed_before)
@@ -257,7 +273,11 @@ pub fn Game.undo(edit self) {
   claim if (old @past).last() is some(last) {
     @past + [last] == old @past
       and @trip == last.trip
-      and @is_marked == (last.was_marked else old @is_marked)
+      and (@is_marked, @has_had_tip) == match last.change {
+        :move | :jump(false) => (old @is_marked, old @has_had_tip)
+        :jump(true) => (false, old @has_had_tip)
+        :restart(was_marked, had_tip) => (was_marked, had_tip)
+      }
   } else {
     self == old self
   }
@@ -265,7 +285,12 @@ pub fn Game.undo(edit self) {
   snapshot = @past.pop() else return
   @tip = none
   @trip = snapshot.trip
-  if snapshot.was_marked is some(was_marked) { @is_marked = was_marked }
+  match snapshot.change {
+    :move => {}
+    :jump(brought_mark) => if brought_mark { @is_marked = false }
+    :restart(was_marked, had_tip) => (@is_marked, @has_had_tip) = (was_marked, had_tip)
+  }
+
   @choose_near(@choice else 0)
 }
 
@@ -276,20 +301,20 @@ pub fn Game.restart(edit self) {
     == if @trip == old @trip and not old @is_marked {
       old @past
     } else {
-      old @past + [Snapshot { trip: old @trip, was_marked: old @is_marked, is_restart: true }]
+      old @past + [Snapshot { trip: old @trip, change: :restart(old @is_marked, old @has_had_tip) }]
     }
 
   fresh = Trip.new(@trip.line)
   if @trip != fresh or @is_marked {
     @past.push(Snapshot {
       trip: replace(edit @trip, fresh),
-      was_marked: @is_marked,
-      is_restart: true,
+      change: :restart(@is_marked, @has_had_tip),
     })
   }
 
   @tip = none
   @is_marked = false
+  @has_had_tip = false
   @choose_near(0)
 }
 
@@ -315,19 +340,14 @@ pub fn Game.jump(edit self) {
   } else {
     @is_marked == (old @is_marked or @bookmark?.is_marked == true)
       and @past
-        == old @past + [
-          Snapshot {
-            trip: old @trip,
-            was_marked: if @is_marked == old @is_marked { none } else { old @is_marked },
-          },
-        ]
+        == old @past + [Snapshot { trip: old @trip, change: :jump(@is_marked != old @is_marked) }]
   }
 
   saved = @bookmark else return
   if position.is_same(saved.trip, @trip) { return }
-  was_marked: Bool? = if saved.is_marked and not @is_marked { false } else { none }
+  brought_mark = saved.is_marked and not @is_marked
   @tip = none
-  @past.push(Snapshot { trip: replace(edit @trip, saved.trip), was_marked })
+  @past.push(Snapshot { trip: replace(edit @trip, saved.trip), change: :jump(brought_mark) })
   if saved.is_marked { @is_marked = true }
   @choose_near(@choice else 0)
 }
