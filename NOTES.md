@@ -1,13 +1,7 @@
 # Notes
 
 ## Open questions
-The ticket for bookmarks doesn't mention tips. Each of these is decided as it says here.
-
-- **Does a bookmark carry the mark "with tips"?** Yes, if the run was marked at B. Otherwise B, R
-  and J would turn a marked run into stars, against rule 10. Undoing the jump that brought the mark
-  takes it away again. A tip that comes after B doesn't mark the bookmark.
-- **Does a jump to an unmarked bookmark clear the mark?** No, just as undoing a push doesn't. R and
-  then J goes on from that bookmark in an unmarked run.
+None.
 
 ## Rules that must always hold
 1. A push moves its whole chain or moves nobody, and it never moves anyone outside the chain.
@@ -28,6 +22,8 @@ The ticket for bookmarks doesn't mention tips. Each of these is decided as it sa
 11. After J, the station, the car, the queue, the pushes and the score are exactly as they were at
     that line's last B, whatever I did in between.
 12. U straight after a jump puts me back exactly where I jumped from.
+13. A run that has had a tip stays marked until I restart, whatever I undo or jump to within that
+    run.
 
 ## Other rules
 - The attendant may nudge someone who already stands in an open doorway, and that uses up a push.
@@ -73,6 +69,10 @@ The ticket for bookmarks doesn't mention tips. Each of these is decided as it sa
 - A run is marked from its first tip. Undoing a push or a departure keeps the mark, and so does
   visiting another line. R, or playing a finished line again, begins an unmarked run, and undoing
   that brings back the earlier run, marked as it was.
+- A bookmark carries the mark if the run was marked at B. A tip that comes after B doesn't mark the
+  bookmark, so B, T, R, J gives an unmarked run.
+- Undoing a jump takes away the mark that it brought, unless this run has had a tip of its own. A
+  jump to an unmarked bookmark doesn't clear the mark.
 - A score counts as marked or not when the run ends. Undoing that end and asking for a tip doesn't
   take away a best score that was already earned.
 - Any key closes the look down the line, and does nothing else. Looking doesn't mark the run.
@@ -81,3 +81,5 @@ The ticket for bookmarks doesn't mention tips. Each of these is decided as it sa
 - In a window that's smaller than 80×24, the game waits as it is, and of its keys only Q works.
 - Esc counts however soon the next key follows. So Alt and a letter, which a terminal sends in the
   same way, is Esc and then that letter.
+- Esc followed by Tab is those two keys, even on a terminal that sends Shift+Tab that way.
+- A held Enter goes on from the end of a line, through the list and into the next line.

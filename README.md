@@ -39,9 +39,11 @@ says so, as in "Bookmark: Bank, 70". Each line has one bookmark, which lasts unt
 or until you quit. B does nothing at the end of the line.
 
 J jumps to the bookmark from anywhere on that line, the end included. It costs no push, and is one
-step to undo, unless you're there already. A run that's finished from a bookmark earns its stars and
-best score like any other. But if the run was marked "with tips" at B, the jump brings that mark
-along, and no jump clears one.
+step to undo. A run that's finished from a bookmark earns its stars and best score like any other.
+But if the run was marked "with tips" at B, the jump brings that mark along, and no jump clears one.
+Undoing the jump takes that mark away again, unless this run has had a tip of its own.
+
+If you're already in the bookmarked position, J does nothing, even to the mark.
 
 ## Tips
 T suggests one step, chooses its rider and spot, and promises a final score if you go on following
@@ -111,10 +113,8 @@ label "with tips".
 - After a jump to another position, the run is marked if it or the bookmark was, and otherwise not.
   Undo straight after that jump brings back the position, the mark and the steps to undo that you
   had before it.
-
-It isn't proved that a run stays marked from its first tip until a restart, and there's one case
-where it doesn't. Undoing a jump that brought the mark clears it, even if you asked for a tip after
-that jump (see REVIEWS.md).
+- A run that has had a tip stays marked until a restart, whatever you undo or jump to within it.
+  Undoing a jump takes away the mark that it brought if, and only if, this run has had no tip.
 
 Working out where everyone goes in a boarding, a nudge or an arrival is also proved never to hang or
 crash, unless it runs out of memory or stack. The rest of the program isn't. There, an index or a

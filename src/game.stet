@@ -275,7 +275,7 @@ pub fn Game.undo(edit self) {
       and @trip == last.trip
       and (@is_marked, @has_had_tip) == match last.change {
         :move | :jump(false) => (old @is_marked, old @has_had_tip)
-        :jump(true) => (false, old @has_had_tip)
+        :jump(true) => (old @has_had_tip, old @has_had_tip)
         :restart(was_marked, had_tip) => (was_marked, had_tip)
       }
   } else {
@@ -287,7 +287,7 @@ pub fn Game.undo(edit self) {
   @trip = snapshot.trip
   match snapshot.change {
     :move => {}
-    :jump(brought_mark) => if brought_mark { @is_marked = false }
+    :jump(brought_mark) => if brought_mark and not @has_had_tip { @is_marked = false }
     :restart(was_marked, had_tip) => (@is_marked, @has_had_tip) = (was_marked, had_tip)
   }
 
