@@ -734,3 +734,32 @@ test "after any keys, J goes to that line's last B, and U comes straight back" (
     }
   }
 }
+
+const quit_question = "Quit? Nothing is saved."
+
+fn quits_after(keys: Str) -> Bool {
+  var app = App.new(), session = ui.Session.new((80, 24))
+  session.send_keys(keys, uses_alt: false)
+  _ = render(edit session, edit app)
+  session.has_quit()
+}
+
+test "Q asks first, in a game, at its end and on the list, and Y quits" {
+  asked = each("11wt", "1\r\r\r", "11wt{escape}", "") + each("q", "Q")
+  expect not quits_after(asked)
+  expect rows_of(screen_after_all(asked)) == [quit_question, "Y quit   Any other key back"]
+  expect quits_after(asked + each("y", "Y"))
+}
+
+test "another key takes the question away, and leaves the game and its tip as they were" {
+  keys = "11wtq{each("w", "q", "\r", escape)}"
+  expect not quits_after(keys) and screen_after_all(keys) == screen_after("1wt")
+  expect shows(keys, ["Score 10 of", "7 pushes left", "Tip: "])
+}
+
+test "Y does nothing when no question is showing" {
+  opening = each("", "1", "1qq", "1?q")
+  expect not quits_after("{opening}y")
+  expect screen_after_all("{opening}y") == screen_after_all(opening)
+  expect not quits_after("1{each("?", "l")}y")
+}
