@@ -763,3 +763,48 @@ test "Y does nothing when no question is showing" {
   expect screen_after_all("{opening}y") == screen_after_all(opening)
   expect not quits_after("1{each("?", "l")}y")
 }
+
+// Plays those of `wandering`, and waits for the riders to walk off.
+fn app_after(choices: [u8]) -> App {
+  var app = App.new(), session = ui.Session.new((80, 24))
+  app.play()
+  for choice in choices.first_items(12) {
+    session.send_keys(wandering[choice % wandering.size], uses_alt: false)
+  }
+
+  session.send_keys("x")
+  _ = render(edit session, edit app)
+  app
+}
+
+test "wherever the player is, no one key but Ctrl-C ends the program" (choices: List<u8>) {
+  start = app_after(choices)
+  for byte in u8(0)..128 {
+    if byte == '\x03' { continue }
+
+    var app = copy start, session = ui.Session.new((80, 24))
+    session.send_keys("{Char(byte)}", uses_alt: false)
+    _ = render(edit session, edit app)
+    expect not session.has_quit()
+  }
+}
+
+test "wherever the player is, Q and any key but Y change nothing" (
+  choices: List<u8>,
+  key: Key,
+  mods: Mods,
+) {
+  if (key, mods) is (:char('y' | 'Y'), :plain) | (:char('c'), :ctrl) { return }
+  before = app_after(choices)
+  var app = copy before, session = ui.Session.new((80, 24))
+  session.send_keys("q")
+  session.send_event(:key(key, mods))
+  _ = render(edit session, edit app)
+  expect not session.has_quit() and app == before
+
+  for other in every_key {
+    session.send_keys("q{other}", uses_alt: false)
+    _ = render(edit session, edit app)
+    expect not session.has_quit() and app == before
+  }
+}
