@@ -24,6 +24,7 @@ None.
 12. U straight after a jump puts me back exactly where I jumped from.
 13. A run that has had a tip stays marked until I restart, whatever I undo or jump to within that
     run.
+14. Asking to quit and then going back changes no game, bookmark or best score.
 
 ## Other rules
 - The attendant may nudge someone who already stands in an open doorway, and that uses up a push.
@@ -61,7 +62,7 @@ None.
 - A tip's way back counts a jump as one press of U, and may lead back past it.
 - A tip goes away when the trip changes, the run is restarted, or another rider or spot is chosen.
   It stays through a refused push, a key that chooses what's already chosen, B, the help, the look
-  down the line and a visit to another line.
+  down the line, the question before quitting and a visit to another line.
 - G does just what the keys for the tip's step would do. It does nothing with no tip showing, and T
   does nothing at the end of the line.
 - A tip's promise is kept whether its step is taken by G or by hand. Each line remembers its
@@ -79,6 +80,9 @@ None.
 - At the end of the line, L opens as usual, and says that no stations are left.
 - A key that's pressed while riders walk off skips the rest of that, and then does its usual job.
 - In a window that's smaller than 80×24, the game waits as it is, and of its keys only Q works.
+  That quits at once, and Y doesn't answer a question that's hidden.
+- In the help or the look down the line, Q only closes that page. Ctrl-Z takes away any of the
+  three pages, those two and the question before quitting, and still suspends the program.
 - Esc counts however soon the next key follows. So Alt and a letter, which a terminal sends in the
   same way, is Esc and then that letter.
 - Esc followed by Tab is those two keys, even on a terminal that sends Shift+Tab that way.

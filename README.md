@@ -8,7 +8,8 @@ There are five lines, and each can be run with everyone carried and no stop miss
     stet build
     tmp/main
 
-It needs a terminal of at least 80×24, and saves nothing.
+It needs a terminal of at least 80×24, and saves nothing. So Q asks before it quits: Y quits, and any
+other key goes back. Ctrl-C quits at once.
 
     ╔════╡────┤├────╞════╗
     ║  ·  (~~>_<~~~)╭^_^╮║     The letter is a rider's stop.
@@ -127,6 +128,7 @@ sum that the compiler can't prove safe is checked as the program runs.
   stuck, and the riders' walk off.
 - That each line keeps its position, its mark, its steps to undo, its bookmark and its best scores
   while you're at the list of lines, on another line, or looking down the line.
+- That Q asks first, and that going back from the question changes nothing.
 - That a jump does nothing when you've reached the bookmarked position in another order.
 - How good a promise is: that it's no worse than closing the doors, the full score at the start, and
   the best possible near the end. Every first push is tried for the 70% and the 85%, and timed.

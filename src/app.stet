@@ -6,7 +6,7 @@ import ./plan
 pub type Screen = menu | game
 
 // A page that covers the screen until the next key.
-pub type Overlay = help | stations_ahead
+pub type Overlay = help | stations_ahead | quit_question
 
 // `best` is the highest score of any unmarked run that has been finished since the program started,
 // and `best_with_tips` is that of any marked one.

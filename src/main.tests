@@ -11,17 +11,17 @@ with Env = FakeEnv.new(),
   Stdout, Console = FakeStdout.new(),
   Terminal = FakeTerminal.new()
 
-test "q quits, and the terminal is put back" {
-  // If the q were lost, the program would rightly keep running.
+test "Q and then Y quits, and the terminal is put back" {
+  // If a key were lost, the program would rightly keep running.
   run_as_written()
-  Stdin.after(2s, "q")
+  Stdin.after(2s, "qy")
   expect main() == 0 and Terminal.mode is :normal
   expect Stdout.out.contains("Shuttle")
 }
 
 test "Ctrl-C isn't a success" {
   run_as_written()
-  Stdin.after(1s, each("", "?", "15a\r") + "\x03")
+  Stdin.after(1s, each("", "?", "q", "15a\r") + "\x03")
   expect main() == 130
 }
 
@@ -37,12 +37,12 @@ test "it says so if there's no terminal" {
   expect main() == 1 and Log.lines.any(line => line.contains("can't use the terminal"))
 }
 
-// Runs the program, types the keys `gap` apart, and returns what it showed just before it quit.
+// Runs the program, types the keys `gap` apart, and returns what it showed after the last.
 fn screen_after(keys: [Str], gap: Duration) -> Text {
   start = Stdout.out.size
   for index, key in keys { Stdin.after(1s + gap * index, key) }
-  Stdin.after(2s + gap * keys.size, "q")
-  expect main() == 0
+  Stdin.after(2s + gap * keys.size, "\x03")  // Q would cover the screen with its question.
+  expect main() == 130
 
   (until_screen_closes, _) = Stdout.out[start..].cut_bytes("\x1b[?1049l")
   var screen = tui.Pane.new(80, 24, 0)

@@ -8,6 +8,7 @@ import ./game_screen
 import ./help_screen
 import ./menu_screen
 import ./page
+import ./quit_screen
 
 // How long a rider takes to walk one cell.
 const step_time = 90ms
@@ -55,14 +56,15 @@ fn meaning_of(key: Key, mods: Mods) -> Key? {
 fn handle_key(edit app: App, meaning: Key?) {
   // The player never has to wait for the replay.
   app.game().skip_replay()
-  if app.overlay is not none {
+  if app.overlay is some(overlay) {
+    if overlay is :quit_question and meaning == :char('y') { return ui.quit() }
     app.overlay = none
     return
   }
 
   key = meaning else return
   match (app.screen, key) {
-    (_, :char('q')) => ui.quit()
+    (_, :char('q')) => app.overlay = :quit_question
     (_, :char('?' | 'h')) => app.overlay = :help
     (:menu, _) => handle_menu_key(edit app, key)
     (:game, :enter) => app.proceed()
@@ -111,6 +113,7 @@ fn draw(edit frame: Frame, app: App) {
   match (app.overlay, app.screen) {
     (some(:help), _) => help_screen.draw(edit sheet)
     (some(:stations_ahead), _) => ahead_screen.draw(edit sheet, app.game().trip)
+    (some(:quit_question), _) => quit_screen.draw(edit sheet)
     (none, :menu) => menu_screen.draw(edit sheet, app)
     (none, :game) => game_screen.draw(edit sheet, app.game())
   }

@@ -232,9 +232,9 @@ test "the screen marks the station, the attendant's spot and the key for each ri
     == [" nudge ╰ C ╯ (~~ D ~~~) ╰ D ╯ ╰ D ╯ ╰ C ╯", "   0     1      [2]       3     4     5"]
 }
 
-test "Q quits from a window that's too small, even if the help was open" {
+test "Q quits from a window that's too small, even if the help or the question was open" {
   var app = App.new(), session = ui.Session.new((80, 24))
-  session.send_keys("?")
+  session.send_keys(each("?", "q"))
   _ = render(edit session, edit app)
   session.resize((79, 24))
   expect render(edit session, edit app).contains("or press Q")
@@ -762,6 +762,17 @@ test "Y does nothing when no question is showing" {
   expect not quits_after("{opening}y")
   expect screen_after_all("{opening}y") == screen_after_all(opening)
   expect not quits_after("1{each("?", "l")}y")
+}
+
+test "Y doesn't answer a question that's hidden by a small window" {
+  var app = App.new(), session = ui.Session.new((80, 24))
+  session.send_keys("q")
+  _ = render(edit session, edit app)
+  session.resize((79, 24))
+  session.send_keys("y")
+  _ = render(edit session, edit app)
+  session.resize((80, 24))
+  expect render(edit session, edit app).contains(quit_question) and not session.has_quit()
 }
 
 // Plays those of `wandering`, and waits for the riders to walk off.

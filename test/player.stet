@@ -46,6 +46,8 @@ pub fn Player.wait_for(edit self, text: Str) {
 
 pub fn Player.quit(edit self) {
   @press("q")
+  @wait_for("Quit? Nothing is saved.")
+  @press("y")
 
   // Read to the end, since it can't end while the terminal's buffer is full.
   while @next_output() is not none {}
