@@ -1,5 +1,6 @@
 // A Session runs the view with no terminal.
 import ./app { Overlay }
+import ./car { Spot }
 import ./solutions { perfect_runs }
 
 const up = "\x1b[A"
@@ -615,6 +616,29 @@ test "like undo, a jump keeps the chosen rider and spot" {
   jumped = game_after("1bw3{right}j")
   expect jumped.choice == 2 and jumped.spot.column == 2
   expect game_after("1wwwwbr6j").choice == 1  // Only two are waiting there.
+}
+
+test "empty hands stay through U and J, so a nudge can be tried again" {
+  (keys, column) = each(("11w0dua", 0), ("11wb0djd", 2))
+  expect shows(keys, ["Score 10 of", "6 pushes left"])
+  expect game_after(keys).trip.car.riders.map(rider => rider.place.left) == [column]
+}
+
+test "empty hands stay at their spot through U, or go to the nearest if its door is shut" {
+  stayed = game_after("31w0d{right}u")
+  expect stayed.choice is none and stayed.spot == Spot { side: :bottom, column: 2 }
+
+  expect game_after("3\r0").spot == Spot { side: :top, column: 3 }
+  moved = game_after("3\r0u")
+  expect moved.choice is none and moved.spot == Spot { side: :bottom, column: 2 }
+}
+
+const all_six = "11w1w2w1w{right}1w1w"
+
+test "U chooses rider 1 if hands were empty because nobody was waiting" {
+  expect game_after(all_six).choice is none
+  expect game_after("{all_six}u").choice == 0 and shows("{all_six}u", ["Score 50 of"])
+  expect shows("{all_six}uw", ["Score 60 of"])
 }
 
 test "a jump takes a tip away, unless it changes nothing" {
