@@ -230,3 +230,38 @@ test "a bookmark leaves the tip, the refusal and the steps to undo as they are" 
   game.set_bookmark()
   expect game.bookmark?.trip == before.trip and Game { ..game, bookmark: none } == before
 }
+
+// Checks who and where the attendant is left with, after U or J has changed the trip.
+fn expect_choice_kept(before: Game, after: Game) {
+  queue = after.trip.waiting.size
+  expect after.choice == match before.choice {
+    _ if queue == 0 => none
+    some(who) => min(who, queue - 1)
+    none => if before.trip.waiting.is_empty() { 0 } else { none }
+  }
+
+  open = after.trip.car.spots(after.reach())
+  distance = (after.spot.column - before.spot.column).abs()
+  expect open.has(after.spot) and (after.spot == before.spot) == open.has(before.spot)
+  expect open.all(spot => (spot.column - before.spot.column).abs() >= distance)
+}
+
+test "in any game, U and J keep the choice and the spot as far as they can" (actions: Actions) {
+  var game = Game.new(lines.all[actions.size % lines.all.size])
+  game.set_bookmark()
+  for action in actions {
+    if action is not :ask { game.act(action) }
+
+    // This tries each rider and empty hands, at one spot after another.
+    var before = copy game
+    for _ in 0..=game.trip.waiting.size {
+      before.cycle_choice(1)
+      before.cycle_spot(1)
+      for key in [Action.undo, :jump] {
+        var after = copy before
+        after.act(key)
+        if after.trip != before.trip { expect_choice_kept(before, after) }
+      }
+    }
+  }
+}
