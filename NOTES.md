@@ -54,6 +54,10 @@ None.
 - Undo has no limit, and takes back a departure, a restart or a jump too. Each line keeps its game,
   its bookmark and its best finished score until the program ends.
 - Undo and J put back the car, the queue, the pushes and the score, but not the chosen rider or spot.
+  Those stay as they are, as far as the queue and the open doors allow.
+- Empty hands stay chosen through U and J, at the same spot if its door is open, and otherwise the
+  nearest along the car. But if nobody was waiting before the key and somebody is after it, rider 1
+  is chosen.
 - R is a step to undo after a tip, even before any move, so U brings the marked run back. At the
   start of an unmarked run, R leaves nothing to undo.
 - J does nothing in the bookmarked position, not even to the mark. That goes for the same position

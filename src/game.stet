@@ -128,6 +128,11 @@ fn Game.choose_near(edit self, who: Size) {
   @choose(if @trip.waiting.is_empty() { none } else { min(who, @trip.waiting.size - 1) })
 }
 
+// Keeps the choice after an undo or a jump. Empty hands were a choice only if someone was waiting.
+fn Game.choose_again(edit self, was_anyone_waiting: Bool) {
+  if @choice is none and was_anyone_waiting { @choose(none) } else { @choose_near(@choice else 0) }
+}
+
 // Goes around the queue, with empty hands before the first in it.
 pub fn Game.cycle_choice(edit self, step: Int) {
   number = if @choice is some(who) { who + 1 } else { 0 }
@@ -283,6 +288,7 @@ pub fn Game.undo(edit self) {
   }
 
   snapshot = @past.pop() else return
+  was_anyone_waiting = not @trip.waiting.is_empty()
   @tip = none
   @trip = snapshot.trip
   match snapshot.change {
@@ -291,7 +297,7 @@ pub fn Game.undo(edit self) {
     :restart(was_marked, had_tip) => (@is_marked, @has_had_tip) = (was_marked, had_tip)
   }
 
-  @choose_near(@choice else 0)
+  @choose_again(was_anyone_waiting)
 }
 
 // Begins an unmarked run. That can be undone too.
@@ -345,11 +351,12 @@ pub fn Game.jump(edit self) {
 
   saved = @bookmark else return
   if position.is_same(saved.trip, @trip) { return }
+  was_anyone_waiting = not @trip.waiting.is_empty()
   brought_mark = saved.is_marked and not @is_marked
   @tip = none
   @past.push(Snapshot { trip: replace(edit @trip, saved.trip), change: :jump(brought_mark) })
   if saved.is_marked { @is_marked = true }
-  @choose_near(@choice else 0)
+  @choose_again(was_anyone_waiting)
 }
 
 // Undo straight after a jump goes back to just where the player was.
