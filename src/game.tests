@@ -1,4 +1,5 @@
 import ./lines
+import ./solutions
 
 // This line's first platform has commuter, puffer, parka, commuter, puffer and commuter, and its
 // open door is at columns 1 and 2.
@@ -264,4 +265,31 @@ test "in any game, U and J keep the choice and the spot as far as they can" (act
       }
     }
   }
+}
+
+// Plays the first steps of Rush Hour's perfect run, with no tips.
+fn rush_hour_after(count: Size) -> Game {
+  var game = Game.new(lines.all[4])
+  steps = solutions.perfect_plan(game.trip.line) else panic("it has no perfect run")
+  for step in steps[..count] {
+    match step {
+      :board(passenger, spot, _) =>
+        (game.choice, game.spot) = (game.trip.waiting.find(passenger), spot)
+      :nudge(spot, _) => (game.choice, game.spot) = (none, spot)
+      :close_doors => {}
+    }
+
+    if step is :board(_, _, aim) | :nudge(_, aim) { game.push(aim) } else { game.close_doors() }
+  }
+
+  game
+}
+
+test "a promise is carried back through pushes and departures, with no tip asked on the way" {
+  var game = rush_hour_after(26)
+  game.ask_for_tip()
+  expect game.tip?.promise == 580
+  for _ in 0..each(1, 12, 25) { game.undo() }
+  game.ask_for_tip()
+  expect game.tip?.promise == 580
 }

@@ -487,6 +487,13 @@ test "the way back ends at the latest perfect tip, or at the start of this run" 
   expect screen_after("tgtgr\r\rt").contains(": 2 presses of U.")
 }
 
+test "after U, a tip promises what one did further along" {
+  expect shows("44d4dt", ["It promises 370."])
+  expect shows("44d4dtut", ["It promises 370."]) and not shows("44d4dtut", ["Way back"])
+  ended = game_after("44d4dtu{"tg".repeat(40)}").trip
+  expect ended.is_over() and ended.score() == 370
+}
+
 test "B shows the station and the score, and a new bookmark replaces the old" {
   expect not screen_after("1w").contains("Bookmark")
   expect screen_after("1wb").contains("Bookmark: Alder Street, 10")
