@@ -287,6 +287,13 @@ pub fn Game.undo(edit self) {
     self == old self
   }
 
+  // What could be promised after a move can be promised before it.
+  claim if (old @past).last() is some(last) and last.change is :move {
+    every score: Int {
+      if (old @adviser).can_reach(old @trip, score) { @adviser.can_reach(@trip, score) }
+    }
+  }
+
   snapshot = @past.pop() else return
   was_anyone_waiting = not @trip.waiting.is_empty()
   @tip = none
