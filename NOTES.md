@@ -70,7 +70,8 @@ None.
 - G does just what the keys for the tip's step would do. It does nothing with no tip showing, and T
   does nothing at the end of the line.
 - A tip's promise is kept whether its step is taken by G or by hand. Each line remembers its
-  promises until the program ends, through undo and restarts.
+  promises until the program ends, through undo and restarts. Undoing a push or a departure carries
+  a promise back with it, but undoing a jump or a restart doesn't.
 - A run is marked from its first tip. Undoing a push or a departure keeps the mark, and so does
   visiting another line. R, or playing a finished line again, begins an unmarked run, and undoing
   that brings back the earlier run, marked as it was.

@@ -58,6 +58,7 @@ A tip doesn't always find the best play. A low promise doesn't mean that a perfe
 and a later tip may promise more. The promise is:
 
 - never below what just closing the doors to the end would give, or what it was there before
+- after you undo pushes or departures, never below any promise that you had further along them
 - the full score at the start of a line
 - at least 70% of that after any first push, and 85% after at least half of each line's
 - the best possible at the last station where riders board, once three or fewer pushes are left
@@ -102,6 +103,8 @@ label "with tips".
 - A tip's step is never refused, and carrying out the tip takes just that step. If that ends the
   line, you score at least what it promised. A new tip promises at least as much, whether you ask
   after that step, or after undo or a jump has brought you back to where you asked before.
+- After you undo pushes or departures, a tip promises at least as much as any that you had further
+  along those steps.
 - Asking for a tip changes neither the position nor the steps to undo.
 - A tip shows only in a marked run. Pushing, closing the doors and undoing either one leave the mark
   as it is. A restart clears it, and undoing the restart brings back the earlier run, marked as it

@@ -47,6 +47,23 @@ pub fn Adviser.advise(edit self, trip: Trip) -> Advice {
   Advice { step, promise: best.score }
 }
 
+// Carries the best plan back over a step that has been undone.
+pub fn Adviser.retrace(edit self, earlier: Trip, step: Step, later: Trip) {
+  claim if plan.leads_to(earlier, step, later) {
+    every score: Int {
+      if (old self).can_reach(later, score) { @can_reach(earlier, score) }
+    }
+  }
+
+  best = @best_plan(later) else return
+  proof plan.plan_follows(earlier, step, later, best.steps)
+  if @best_plan(earlier) is some(known) and known.score >= best.score { return }
+
+  // The first of equal plans is chosen, and a push that gains nothing shouldn't be tipped.
+  @remember(earlier, plan.coasting(earlier))
+  @remember(earlier, [step] + best.steps)
+}
+
 // False doesn't mean that there's no such run, only that none has been found.
 pub fn Adviser.knows_perfect_run(self, trip: Trip) -> Bool {
   claim result == @can_reach(trip, trip.line.full_score())

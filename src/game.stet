@@ -21,7 +21,7 @@ pub type Outcome =
 pub data Tip { step: Step, promise: Int, way_back: Size? }
 
 // A move is a push or a departure. A mark belongs to a whole run, so no move changes it.
-type Change = move | jump(brought_mark: Bool) | restart(was_marked: Bool, had_tip: Bool)
+type Change = move(Step) | jump(brought_mark: Bool) | restart(was_marked: Bool, had_tip: Bool)
 
 // What one undo goes back to, and what it takes back.
 data Snapshot { trip: Trip, change: Change }
@@ -48,12 +48,20 @@ pub type Game {
 }
   // Whatever changes the trip leaves one more step to undo, and no step is ever dropped.
   claim every method except [undo, restart, jump] {
-    @past
-      == if @trip == old @trip {
-        old @past
-      } else {
-        old @past + [Snapshot { trip: old @trip, change: :move }]
-      }
+    if @trip == old @trip {
+      @past == old @past
+    } else {
+      @past.last() is some(last)
+        and @past == old @past + [last]
+        and last.trip == old @trip
+        and last.change is :move(_)
+    }
+  }
+  // Each move's step leads to the trip that came after it.
+  claim every i, snapshot in @past {
+    if snapshot.change is :move(step) {
+      plan.leads_to(snapshot.trip, step, if i + 1 < @past.size { @past[i + 1].trip } else { @trip })
+    }
   }
   // Choosing, asking for a tip, bookmarking and watching riders walk off move nobody, and are free.
   claim every method except [push, close_doors, undo, restart, jump] { @trip == old @trip }
@@ -215,6 +223,12 @@ pub fn Game.push(edit self, aim: Aim) {
 
   if @trip.is_over() { return }
   before = @trip
+  step: Step = if @chosen() is some(passenger) {
+    :board(passenger, @spot, aim)
+  } else {
+    :nudge(@spot, aim)
+  }
+
   {
     if @choice is some(who) { @trip.board(who, @spot, aim) } else { @trip.nudge(@spot, aim) }
   } catch e {
@@ -226,7 +240,9 @@ pub fn Game.push(edit self, aim: Aim) {
     return
   }
 
+  prove plan.leads_to(before, step, @trip)
   @tip = none
+  @past.push(Snapshot { trip: before, change: :move(step) })
   if @choice is some(who) { @choose_near(who) }
 
   // Riders are matched by their order, since one may step into the place of another just like them.
@@ -236,7 +252,6 @@ pub fn Game.push(edit self, aim: Aim) {
   }
 
   @outcome = :pushed(jostled)
-  @past.push(Snapshot { trip: before, change: :move })
 }
 
 // Where a push from the attendant's spot leaves everyone. With empty hands, it's a nudge.
@@ -255,7 +270,7 @@ pub fn Game.close_doors(edit self) {
   if @trip.is_over() { return }
   missed_before = @trip.missed.size
   @tip = none
-  @past.push(Snapshot { trip: @trip, change: :move })
+  @past.push(Snapshot { trip: @trip, change: :move(:close_doors) })
   exits = @trip.depart().exits
   @choose_near(0)
   @outcome = :arrived(exits.size, @trip.missed.size - missed_before)
@@ -279,7 +294,7 @@ pub fn Game.undo(edit self) {
     @past + [last] == old @past
       and @trip == last.trip
       and (@is_marked, @has_had_tip) == match last.change {
-        :move | :jump(false) => (old @is_marked, old @has_had_tip)
+        :move(_) | :jump(false) => (old @is_marked, old @has_had_tip)
         :jump(true) => (old @has_had_tip, old @has_had_tip)
         :restart(was_marked, had_tip) => (was_marked, had_tip)
       }
@@ -288,7 +303,7 @@ pub fn Game.undo(edit self) {
   }
 
   // What could be promised after a move can be promised before it.
-  claim if (old @past).last() is some(last) and last.change is :move {
+  claim if (old @past).last() is some(last) and last.change is :move(_) {
     every score: Int {
       if (old @adviser).can_reach(old @trip, score) { @adviser.can_reach(@trip, score) }
     }
@@ -297,9 +312,9 @@ pub fn Game.undo(edit self) {
   snapshot = @past.pop() else return
   was_anyone_waiting = not @trip.waiting.is_empty()
   @tip = none
-  @trip = snapshot.trip
+  undone = replace(edit @trip, snapshot.trip)
   match snapshot.change {
-    :move => {}
+    :move(step) => @adviser.retrace(@trip, step, undone)
     :jump(brought_mark) => if brought_mark and not @has_had_tip { @is_marked = false }
     :restart(was_marked, had_tip) => (@is_marked, @has_had_tip) = (was_marked, had_tip)
   }

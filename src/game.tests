@@ -293,3 +293,33 @@ test "a promise is carried back through pushes and departures, with no tip asked
   game.ask_for_tip()
   expect game.tip?.promise == 580
 }
+
+test "a push that gained nothing isn't tipped after it's undone" {
+  var game = Game.new(lines.all[0])
+  for _ in 0..2 { game.close_doors() }
+  for _ in 0..3 { game.push(:straight) }
+  game.push(:left)
+  expect game.trip.pushes_left == 1
+  game.ask_for_tip()
+  game.undo()
+  game.ask_for_tip()
+  expect game.tip?.step == :close_doors and game.tip?.promise == 30
+}
+
+test "in any game, undoing a move leaves a promise no lower" (actions: Actions) {
+  var game = Game.new(lines.all[actions.size % 3])
+  for action in actions {
+    if action is not :ask | :undo | :restart { game.act(action) }
+  }
+
+  var promised: Int? = none
+  while game.past.last()?.change is some(:move(_)) {
+    if game.past.size % 2 == 0 { game.ask_for_tip() }
+    if game.tip is some(tip) {
+      expect tip.promise >= (promised else tip.promise)
+      promised = tip.promise
+    }
+
+    game.undo()
+  }
+}

@@ -48,3 +48,32 @@ pub spec fn played_out(trip: Trip, steps: [Step]) -> Int? {
 pub fn coasting(trip: Trip) -> List<Step> {
   List.filled(trip.line.stations.size - 1 - trip.station, Step.close_doors)
 }
+
+// The player may board any of several like passengers, so the queue's order can differ.
+pub spec fn leads_to(trip: Trip, step: Step, next: Trip) -> Bool {
+  after(trip, step) is some(stepped) and is_requeued(stepped, next)
+}
+
+// The trips differ at most in the order of the queue.
+spec fn is_requeued(a: Trip, b: Trip) -> Bool {
+  (a.line, a.station, a.car, a.pushes_left, a.carried, a.missed)
+      == (b.line, b.station, b.car, b.pushes_left, b.carried, b.missed)
+    and is_permutation(a.waiting, b.waiting)
+}
+
+// A plan scores the same after a step, whichever of those passengers it was.
+pub proof fn plan_follows(trip: Trip, step: Step, next: Trip, steps: [Step]) {
+  claim if leads_to(trip, step, next) {
+    played_out(trip, [step] + steps) == played_out(next, steps)
+  }
+
+  if after(trip, step) is some(stepped) { order_is_ignored(stepped, next, steps) }
+}
+
+proof fn order_is_ignored(a: Trip, b: Trip, steps: [Step]) {
+  claim if is_requeued(a, b) { played_out(a, steps) == played_out(b, steps) }
+
+  if steps.first() is some(step) and after(a, step) is some(x) and after(b, step) is some(y) {
+    order_is_ignored(x, y, steps[1..])
+  }
+}
