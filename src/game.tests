@@ -294,6 +294,16 @@ test "a promise is carried back through pushes and departures, with no tip asked
   expect game.tip?.promise == 580
 }
 
+test "closing the doors too early in Rush Hour costs one press of U, and not the run" {
+  var game = rush_hour_after(30)
+  game.close_doors()
+  game.ask_for_tip()
+  expect game.tip?.way_back == 1
+  game.undo()
+  game.ask_for_tip()
+  expect game.tip?.promise == 580
+}
+
 test "a push that gained nothing isn't tipped after it's undone" {
   var game = Game.new(lines.all[0])
   for _ in 0..2 { game.close_doors() }

@@ -487,6 +487,25 @@ test "the way back ends at the latest perfect tip, or at the start of this run" 
   expect screen_after("tgtgr\r\rt").contains(": 2 presses of U.")
 }
 
+test "the way back is one press if a tip there would promise everything" {
+  asked = "{all_six}uw\r1w\rt"
+  expect shows(asked, ["It promises 100. Way back to a tip for all 130: 1 press of U."])
+  expect shows("{asked}ut", ["It promises 130."])
+}
+
+test "the way back is two presses if one isn't enough" {
+  asked = "11w1w\r\rt"
+  expect shows(asked, ["It promises 50.", ": 2 presses of U."])
+  expect shows("{asked}ut", ["It promises 90.", ": 1 press of U."])
+  expect shows("{asked}utut", ["It promises 130."]) and not shows("{asked}utut", ["Way back"])
+}
+
+test "the way back never stops at the end of the line, where T does nothing" {
+  asked = "1\rbr{"tg".repeat(17)}jt"
+  expect shows("{asked}u", ["End of the line", "Score 130 of"])
+  expect shows(asked, [": 2 presses of U."]) and shows("{asked}uut", ["It promises 130."])
+}
+
 test "after U, a tip promises what one did further along" {
   expect shows("44d4dt", ["It promises 370."])
   expect shows("44d4dtut", ["It promises 370."]) and not shows("44d4dtut", ["Way back"])
