@@ -73,6 +73,12 @@ pub type Game {
       and @adviser.can_reach(next, tip.promise)
       and @adviser.can_reach(@trip, tip.promise)
   }
+  // Its way back leads to a position where there's a tip to be had, for the full score.
+  claim if @tip?.way_back is some(undos) {
+    1 <= undos <= @past.size
+      and not @past[@past.size - undos].trip.is_over()
+      and @adviser.knows_perfect_run(@past[@past.size - undos].trip)
+  }
   claim every method { keeps_plans(old @adviser, @adviser) }
   claim every method except [ask_for_tip, undo, restart, jump] { @is_marked == old @is_marked }
   // A run that has had a tip is marked for as long as it lasts, and when an undo brings it back.

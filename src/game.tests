@@ -199,6 +199,12 @@ fn Game.act(edit self, action: Action) {
   }
 }
 
+// What T would promise.
+fn promise_of(take game: Game) -> Int? {
+  game.ask_for_tip()
+  game.tip?.promise
+}
+
 test "in any game, a promise never shrinks and the way back leads to a perfect tip" (
   actions: Actions,
 ) {
@@ -212,13 +218,13 @@ test "in any game, a promise never shrinks and the way back leads to a perfect t
     asked.push((game.trip, tip.promise))
 
     var rewound = copy game
-    for _ in 0..(tip.way_back else 0) {
+    for undos in 0..(tip.way_back else 0) {
       expect not asked.has((rewound.trip, full)) and rewound.trip != Trip.new(game.trip.line)
+      if 1 <= undos <= 2 { expect promise_of(rewound) != full }
       rewound.undo()
     }
 
-    rewound.ask_for_tip()
-    expect rewound.tip?.promise == full
+    expect promise_of(rewound) == full
   }
 }
 
@@ -331,5 +337,21 @@ test "in any game, undoing a move leaves a promise no lower" (actions: Actions) 
     }
 
     game.undo()
+  }
+}
+
+type Aims = List<Aim> where it.size <= 4
+
+test "after a departure that's too early, no shorter way back would do" (aims: Aims) {
+  var game = Game.new(lines.all[aims.size % 2])
+  for aim in aims { game.push(aim) }
+  for _ in 0..each(1, 2) { game.close_doors() }
+  game.ask_for_tip()
+  way_back = game.tip?.way_back else panic("people were left behind")
+
+  full = game.trip.line.full_score()
+  for undos in 1..=way_back {
+    game.undo()
+    if undos <= 2 or undos == way_back { expect (promise_of(game) == full) == (undos == way_back) }
   }
 }
