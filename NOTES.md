@@ -25,6 +25,7 @@ None.
 13. A run that has had a tip stays marked until I restart, whatever I undo or jump to within that
     run.
 14. Asking to quit and then going back changes no game, bookmark or best score.
+15. After as many presses of U as the way back says, T promises the full score.
 
 ## Other rules
 - The attendant may nudge someone who already stands in an open doorway, and that uses up a push.
@@ -63,7 +64,8 @@ None.
 - J does nothing in the bookmarked position, not even to the mark. That goes for the same position
   reached in another order too, unless coats boarded in another order, since that settles who
   springs back first.
-- A tip's way back counts a jump as one press of U, and may lead back past it.
+- A tip's way back counts a jump as one press of U, and may lead back past it. It never stops at
+  the end of the line, even of a perfect run, since T does nothing there.
 - A tip goes away when the trip changes, the run is restarted, or another rider or spot is chosen.
   It stays through a refused push, a key that chooses what's already chosen, B, the help, the look
   down the line, the question before quitting and a visit to another line.

@@ -63,10 +63,12 @@ and a later tip may promise more. The promise is:
 - at least 70% of that after any first push, and 85% after at least half of each line's
 - the best possible at the last station where riders board, once three or fewer pushes are left
 
-The way back leads to the latest position from which a perfect run is already known. That's no
-further back than your last tip for the full score in this run, or else its start, but a perfect run
-may be possible from somewhere nearer. A tip takes under two seconds (the slowest that was measured
-took a quarter of one), and the same keys always give the same tips.
+If T would promise the full score after one or two presses of U within this run, the way back is the
+fewer of those. Only those two are searched. Beyond them, it leads to the latest position from which
+a perfect run is already known. That's no further back than your last tip for the full score in this
+run, or else its start, but a perfect run may be possible from somewhere nearer.
+
+A tip takes under two seconds, and the same keys always give the same tips.
 
 ## What's proved
 These hold for every crowd, as long as the program doesn't crash or hang. The "position" is what a
@@ -105,6 +107,7 @@ label "with tips".
   after that step, or after undo or a jump has brought you back to where you asked before.
 - After you undo pushes or departures, a tip promises at least as much as any that you had further
   along those steps.
+- After as many undos as a tip's way back says, a new tip promises the full score.
 - Asking for a tip changes neither the position nor the steps to undo.
 - A tip shows only in a marked run. Pushing, closing the doors and undoing either one leave the mark
   as it is. A restart clears it, and undoing the restart brings back the earlier run, marked as it
@@ -135,7 +138,7 @@ sum that the compiler can't prove safe is checked as the program runs.
 - That a jump does nothing when you've reached the bookmarked position in another order.
 - How good a promise is: that it's no worse than closing the doors, the full score at the start, and
   the best possible near the end. Every first push is tried for the 70% and the 85%, and timed.
-- That a tip is always found, and its way back.
+- That a tip is always found, that one which falls short has a way back, and how short that is.
 - The table of sizes, adding up a line's full score, and that each line has a perfect run.
 
 Of the colors, only the stops' are checked, and only for being different.

@@ -13,7 +13,11 @@ pub data Advice { step: Step, promise: Int }
 
 data ScoredPlan { steps: List<Step>, score: Int }
 
-pub type Adviser { plans: Map<Position, List<List<Step>>> = Map() }
+pub type Adviser {
+  plans: Map<Position, List<List<Step>>> = Map(),
+  // A second search from one of these would only find the same plan.
+  searched: Set<Trip> = Set(),
+}
   // No plan is ever forgotten, so no promise is ever lost.
   claim every method { keeps_plans(old self, self) }
 
@@ -37,14 +41,23 @@ pub fn Adviser.advise(edit self, trip: Trip) -> Advice {
 
   claim if played_out(trip, plan.coasting(trip)) is some(score) { result.promise >= score }
 
-  @remember(trip, plan.coasting(trip))
-  if not @knows_perfect_run(trip) { @remember(trip, search.find_plan(trip)) }
-
+  @search_from(trip)
   best = @best_plan(trip) else panic("the doors can always close")
   step = best.steps[0]
   next = plan.after(trip, step) else panic("a plan with a score has no refused step")
   @remember(next, best.steps[1..])
   Advice { step, promise: best.score }
+}
+
+// Finds the plans that a tip there would choose from.
+pub fn Adviser.search_from(edit self, trip: Trip) {
+  require not trip.is_over()
+  claim @plans_for(Position.new(trip)).has(plan.coasting(trip))
+
+  @remember(trip, plan.coasting(trip))
+  if not @knows_perfect_run(trip) and @searched.add(trip) {
+    @remember(trip, search.find_plan(trip))
+  }
 }
 
 // Carries the best plan back over a step that has been undone.
@@ -69,6 +82,11 @@ pub fn Adviser.knows_perfect_run(self, trip: Trip) -> Bool {
   claim result == @can_reach(trip, trip.line.full_score())
 
   @best_plan(trip) is some(best) and best.score >= trip.line.full_score()
+}
+
+// There's no tip at the end of the line, however well the run went.
+pub fn Adviser.has_perfect_tip(self, trip: Trip) -> Bool {
+  not trip.is_over() and @knows_perfect_run(trip)
 }
 
 fn Adviser.remember(edit self, trip: Trip, steps: [Step]) {

@@ -9,6 +9,9 @@ import ./rider { Passenger, Rider }
 import ./trip { OutOfPushes, Trip }
 import ./walk_off { Scene }
 
+// The way back is searched for this many undos, each of which can take as long as a tip.
+const searched_undos = 2
+
 // What came of the last command.
 pub type Outcome =
   | nothing
@@ -178,29 +181,50 @@ pub fn Game.ask_for_tip(edit self) {
   if @tip is not none { return }  // Holding the key down shouldn't queue up searches.
 
   advice = @adviser.advise(@trip)
+  falls_short = advice.promise < @trip.line.full_score()
+  if falls_short { @search_back() }
   match advice.step {
     :board(passenger, spot, _) => (@choice, @spot) = (@trip.waiting.find(passenger), spot)
     :nudge(spot, _) => (@choice, @spot) = (none, spot)
     :close_doors => {}
   }
 
-  way_back = if advice.promise < @trip.line.full_score() { @way_back() } else { none }
+  way_back = if falls_short { @way_back() } else { none }
   @is_marked = true
   @has_had_tip = true
   @tip = Tip { step: advice.step, promise: advice.promise, way_back }
 }
 
-// How many undos lead to the latest position in this run from which a perfect run is known.
+// Learns what a tip would promise after each of the first undos in this run, until one is perfect.
+fn Game.search_back(edit self) {
+  require @tip is none
+
+  recent = @past.last_items(searched_undos)
+  for snapshot in reverse recent {
+    if snapshot.change is :restart(_, _) { break }
+    if not snapshot.trip.is_over() { @adviser.search_from(snapshot.trip) }
+    if @adviser.has_perfect_tip(snapshot.trip) { break }
+  }
+
+  // Those undos will carry plans back, and a jump can bring such a position around again.
+  var later = @trip
+  for snapshot in reverse recent {
+    if snapshot.change is :move(step) { @adviser.retrace(snapshot.trip, step, later) }
+    later = snapshot.trip
+  }
+}
+
+// How many undos lead to the latest position in this run that is known to have a perfect tip.
 fn Game.way_back(self) -> Size? {
   claim if result is some(undos) {
     1 <= undos <= @past.size
-      and @adviser.knows_perfect_run(@past[@past.size - undos].trip)
+      and @adviser.has_perfect_tip(@past[@past.size - undos].trip)
       and every i in @past.size - undos..@past.size { @past[i].change is not :restart(_, _) }
   }
 
   for index, snapshot in reverse @past {
     if snapshot.change is :restart(_, _) { break }  // That was an earlier run.
-    if @adviser.knows_perfect_run(snapshot.trip) { return @past.size - index }
+    if @adviser.has_perfect_tip(snapshot.trip) { return @past.size - index }
   }
 
   none
@@ -401,4 +425,31 @@ fn jump_and_undo(game: Game) -> Game? {
   if next.trip == game.trip { return none }
   next.undo()
   next
+}
+
+// This is for its claim alone: after the way back's undos, a tip promises the full score.
+fn go_way_back(take game: Game) -> Game {
+  claim if (old game).tip?.way_back is not none {
+    result.tip is some(tip) and tip.promise >= result.trip.line.full_score()
+  }
+
+  undos = game.tip?.way_back else return game
+  spec start = game
+  for done in 0..undos {
+    invariant game.past == start.past[..start.past.size - done]
+    invariant keeps_plans(start.adviser, game.adviser)
+    invariant if done > 0 {
+      game.trip == start.past[game.past.size].trip and game.tip is none
+    }
+
+    game.undo()
+  }
+
+  spec target = start.past[start.past.size - undos].trip
+  proof adviser.promise_is_kept(start.adviser, game.adviser, target, target.line.full_score())
+  prove game.trip == target and game.tip is none
+  prove game.adviser.can_reach(game.trip, target.line.full_score())
+  game.ask_for_tip()
+  prove game.trip == target
+  game
 }

@@ -491,6 +491,9 @@ test "the way back is one press if a tip there would promise everything" {
   asked = "{all_six}uw\r1w\rt"
   expect shows(asked, ["It promises 100. Way back to a tip for all 130: 1 press of U."])
   expect shows("{asked}ut", ["It promises 130."])
+
+  // What was found there is still known from further on.
+  expect shows("{asked}w0at", [": 3 presses of U."])
 }
 
 test "the way back is two presses if one isn't enough" {
