@@ -68,7 +68,8 @@ fewer of those. Only those two are searched. Beyond them, it leads to the latest
 a perfect run is already known. That's no further back than your last tip for the full score in this
 run, or else its start, but a perfect run may be possible from somewhere nearer.
 
-A tip takes under two seconds, and the same keys always give the same tips.
+A tip takes under two seconds (the slowest that was measured took just under one), and the same keys
+always give the same tips.
 
 ## What's proved
 These hold for every crowd, as long as the program doesn't crash or hang. The "position" is what a

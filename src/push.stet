@@ -32,13 +32,16 @@ pub fn Push.outcome(self) -> List<Rider>? {
   }
 
   prove every rider in @riders {
-    if has_clear_step(self) { is_in_chain(self, rider) == (rider == @first) }
+    if leans_on_nobody(self) { is_in_chain(self, rider) == (rider == @first) }
   } by {
     stops_at_gap(self, rider)
   }
 
   if not @can_slide(@first) and not @first.has_give(@direction) { return none }
-  @riders.map(rider => @moved(rider))
+
+  // Most pushes touch nobody else, and a search for a tip makes a great many.
+  is_alone = not @riders.any(ahead => @first.place.leans_on(ahead.place, @direction))
+  @riders.map(rider => if is_alone and rider != @first { rider } else { @moved(rider) })
 }
 
 fn Push.moved(self, rider: Rider) -> Rider {
@@ -71,6 +74,7 @@ fn Push.reaches(self, rider: Rider) -> Bool {
   claim result == is_in_chain(self, rider)
 
   if rider == @first { return true }
+  if rider.place.back(@direction) < @first.place.front(@direction) { return false }
   for behind in @riders {
     if behind.place.leans_on(rider.place, @direction) {
       if @reaches(behind) and @can_slide(behind) { return true }
@@ -97,11 +101,20 @@ spec fn slides(push: Push, rider: Rider) -> Bool {
 
 spec fn has_clear_step(push: Push) -> Bool {
   push.first.place.front(push.direction) < push.floor.front(push.direction)
-    and every ahead in push.riders { not push.first.place.leans_on(ahead.place, push.direction) }
+    and leans_on_nobody(push)
+}
+
+spec fn leans_on_nobody(push: Push) -> Bool {
+  every ahead in push.riders { not push.first.place.leans_on(ahead.place, push.direction) }
 }
 
 spec fn is_in_chain(push: Push, rider: Rider) -> Bool {
   decreases 16 + rider.place.back(push.direction)
+
+  // A push only travels forward.
+  claim if result and rider != push.first {
+    rider.place.back(push.direction) >= push.first.place.front(push.direction)
+  }
 
   rider == push.first or any behind in push.riders {
     behind.place.leans_on(rider.place, push.direction)
@@ -190,7 +203,7 @@ proof fn slides_if_possible(push: Push, after: [Rider], index: Size) {
 
 // A push on someone who leans on nobody reaches nobody else.
 proof fn stops_at_gap(push: Push, rider: Rider) {
-  require has_clear_step(push) and push.riders.has(rider)
+  require leans_on_nobody(push) and push.riders.has(rider)
   decreases 16 + rider.place.back(push.direction)
   claim is_in_chain(push, rider) == (rider == push.first)
 

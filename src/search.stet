@@ -27,8 +27,7 @@ pub fn find_plan(trip: Trip) -> List<Step> {
   var branches: List<Branch> = [Branch { trip, steps: [] }]
   while not branches[0].trip.is_over() { branches = search.depart(search.push_on(branches)) }
 
-  best = branches.max_by(branch => branch.trip.score()) else panic("the doors can always close")
-  best.steps
+  branches[0].steps
 }
 
 // Returns the branches that are worth keeping after any number of pushes at one station.
@@ -54,7 +53,9 @@ fn Search.depart(self, branches: [Branch]) -> List<Branch> {
     Candidate { parent, step: :close_doors, worth: worth_of(trip.score(), risk, [], 0) }
   })
 
-  follow_best(branches, candidates, beam_width)
+  // The worth of the last departure is exact, so only the best has to be played.
+  is_last = branches[0].trip.station == branches[0].trip.line.stations.size - 2
+  follow_best(branches, candidates, if is_last { 1 } else { beam_width })
 }
 
 // Tries each push on a copy of the car alone, since most of them will be dropped.
@@ -67,7 +68,11 @@ fn Search.add_pushes(self, edit candidates: List<Candidate>, parent: Size, trip:
     others = trip.waiting[..who] + trip.waiting[who + 1..]
     for spot in trip.car.spots(passenger.kind.width) {
       for aim in Aim.all {
-        car.board(passenger, spot, aim) catch _ { continue }
+        car.board(passenger, spot, aim) catch refusal {
+          if refusal is :jammed { break }  // They can't get in, whatever the aim.
+          continue
+        }
+
         risk = @outlook.risk(car.riders, trip.station)
         worth = worth_of(score + passenger.kind.fare, risk, others, trip.pushes_left - 1)
         candidates.push(Candidate { parent, step: :board(passenger, spot, aim), worth })

@@ -1,5 +1,6 @@
 // Asks the built program for a tip after every first push of every line. Those are the longest
-// searches, so this times them too. It takes about 20 s with --thorough, and longer without.
+// searches, so this times them too, and also tips that make three for their way back. It takes
+// about 20 s with --thorough, and longer without.
 import /src/car { Aim }
 import /src/game { Game }
 import /src/line { Line }
@@ -66,5 +67,10 @@ fn main() {
     if promises.is_empty() or fair < promises.size or 2 * good < promises.size {
       panic("{line.name} has a full score of {full}, and its tips promise only {promises}")
     }
+  }
+
+  // These fall short in Rush Hour, and so do the tips one and two undos back.
+  for keys in ["52a2w2d", "54w5a1d"] {
+    if promise_after(keys) == lines.all[4].full_score() { panic("{keys} needs no way back") }
   }
 }
