@@ -58,7 +58,31 @@ fn promise_after(keys: Str) -> Int {
   }
 }
 
+// The way back has to pass thousands of jumps, between two positions whose tips fall short.
+fn time_long_way_back() {
+  var game = Game.new(lines.all[4])
+  for aim in [Aim.left, :straight, :right] {
+    game.choose(1)
+    game.push(aim)
+  }
+
+  game.set_bookmark()
+  game.push(:straight)
+  game.ask_for_tip()
+  for _ in 0..5000 {
+    game.jump()
+    game.push(:straight)
+  }
+
+  start = Clock.monotonic()
+  game.ask_for_tip()
+  time = Clock.monotonic() - start
+  if game.tip?.way_back != 10_004 { panic("the way back doesn't lead to the start") }
+  if time > 2s { panic("the tip after 10,000 steps took {time}") }
+}
+
 fn main() {
+  time_long_way_back()
   for index, line in lines.all {
     promises = first_pushes(line).map(keys => promise_after("{index + 1}{keys}"))
     full = line.full_score()
