@@ -222,8 +222,10 @@ fn Game.way_back(self) -> Size? {
       and every i in @past.size - undos..@past.size { @past[i].change is not :restart(_, _) }
   }
 
+  var tried = Set<Trip>()  // Jumps can lead through the same few positions any number of times.
   for index, snapshot in reverse @past {
     if snapshot.change is :restart(_, _) { break }  // That was an earlier run.
+    if not tried.add(snapshot.trip) { continue }
     if @adviser.has_perfect_tip(snapshot.trip) { return @past.size - index }
   }
 
