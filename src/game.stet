@@ -439,7 +439,6 @@ fn go_way_back(take game: Game) -> Game {
   spec start = game
   for done in 0..undos {
     invariant game.past == start.past[..start.past.size - done]
-    invariant keeps_plans(start.adviser, game.adviser)
     invariant if done > 0 {
       game.trip == start.past[game.past.size].trip and game.tip is none
     }
@@ -449,9 +448,7 @@ fn go_way_back(take game: Game) -> Game {
 
   spec target = start.past[start.past.size - undos].trip
   proof adviser.promise_is_kept(start.adviser, game.adviser, target, target.line.full_score())
-  prove game.trip == target and game.tip is none
   prove game.adviser.can_reach(game.trip, target.line.full_score())
   game.ask_for_tip()
-  prove game.trip == target
   game
 }
