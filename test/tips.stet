@@ -1,6 +1,6 @@
 // Asks the built program for a tip after every first push of every line. Those are the longest
 // searches, so this times them too, and also tips that make three for their way back. It takes
-// about 20 s with --thorough, and longer without.
+// about 30 s. Run it with --thorough, since an unoptimized build can't make three in two seconds.
 import /src/car { Aim }
 import /src/game { Game }
 import /src/line { Line }
