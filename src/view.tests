@@ -110,6 +110,23 @@ test "the end of the line gives a tally, and the menu keeps the best score" {
   expect screen_after("{run}\r1\r\r\r\r").contains("☆ ☆ ☆  30 of 130")
 }
 
+test "two stars blame a missed stop if nobody was left on a platform" {
+  most = "1wawwdw\r{right}awwd\rww"
+  expect shows("{most}w\r", [
+    "Score 110 of",
+    "★ ★ ☆",
+    "A good run, but not everyone got off at their stop.",
+    "Carried: 13    Missed stops: 1    Left on a platform: 0",
+  ])
+
+  expect shows("{most}\r", [
+    "Score 100 of",
+    "★ ★ ☆",
+    "A good run, but there was room for one more.",
+    "Left on a platform: 1",
+  ])
+}
+
 test "a better run replaces the best score, and undo leaves it alone" {
   expect screen_after("w\r\r\rrww\r\r\ruuuuu{escape}").contains("☆ ☆ ☆  20 of 130")
 }
