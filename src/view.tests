@@ -1,4 +1,5 @@
 // A Session runs the view with no terminal.
+import random
 import ./app { Overlay }
 import ./car { Spot }
 import ./solutions { perfect_runs }
@@ -125,6 +126,25 @@ test "two stars blame a missed stop if nobody was left on a platform" {
     "A good run, but there was room for one more.",
     "Left on a platform: 1",
   ])
+}
+
+test "a verdict agrees with the tally below it" (seed: u16) {
+  // Everyone is tried at the door, so that most of these runs carry all or nearly all.
+  pushes: List<Text> = ["w", "a", "d", "{right}w"]
+  var rng = random.new(seed), keys = "1"
+  for waiting in [6, 4, 3] {
+    for _ in 0..3 * waiting { keys.add(pushes[rng.below(pushes.size)]) }
+    keys.add("\r")
+  }
+
+  screen = screen_after_all(keys)
+  is_all_carried = screen.contains("Left on a platform: 0")
+  is_none_missed = screen.contains("Missed stops: 0")
+  is_good_run = screen.contains("★ ★ ☆")
+  expect screen.contains("room for one more") == (is_good_run and not is_all_carried)
+  expect screen.contains("not everyone got off") == (is_good_run and is_all_carried)
+  expect not (screen.contains("not everyone got off") and is_none_missed)
+  expect screen.contains("Everyone carried") == (is_all_carried and is_none_missed)
 }
 
 test "a better run replaces the best score, and undo leaves it alone" {
