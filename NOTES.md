@@ -52,6 +52,8 @@ None.
 - Whoever is still waiting when the doors close is left behind, and earns and costs nothing.
 - A rider is worth ten points for each cell of their smallest size. Half of a line's full score
   earns one star, three quarters two, and all of it three.
+- The verdict for two stars says that there was room for one more only if someone was left on a
+  platform. Otherwise it says that not everyone got off at their stop.
 - Undo has no limit, and takes back a departure, a restart or a jump too. Each line keeps its game,
   its bookmark and its best finished score until the program ends.
 - Undo and J put back the car, the queue, the pushes and the score, but not the chosen rider or spot.

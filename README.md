@@ -131,8 +131,8 @@ sum that the compiler can't prove safe is checked as the program runs.
 ## What's only tested
 - Which key does what, and which rider and spot it chooses. The proofs of a move begin once those
   are chosen.
-- The screens, including a tip's words, the stars that are shown, the warning about who would be
-  stuck, and the riders' walk off.
+- The screens, including a tip's words, the stars and the verdict that are shown, the warning about
+  who would be stuck, and the riders' walk off.
 - That each line keeps its position, its mark, its steps to undo, its bookmark and its best scores
   while you're at the list of lines, on another line, or looking down the line.
 - That Q asks first, and that going back from the question changes nothing.

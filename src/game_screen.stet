@@ -185,7 +185,7 @@ fn draw_result(edit frame: Frame, game: Game) {
     page.put_centered(edit frame, platform_row + 2, wording.stars(stars).trim(), gold)
   }
 
-  page.put_centered(edit frame, platform_row + 3, wording.verdict(stars), page.bold)
+  page.put_centered(edit frame, platform_row + 3, wording.verdict(stars, left_behind), page.bold)
   page.put_centered(edit frame, platform_row + 5, tally, page.plain)
   page.put_keys(edit frame, [("Enter", "lines"), ("U", "undo"), ("R", "restart"), ("Q", "quit")])
 }

@@ -122,9 +122,10 @@ pub fn promise(tip: Tip, full_score: Int) -> Text {
 
 pub fn stars(count: Size) -> Text { "★ ".repeat(count) + "☆ ".repeat(3 - count) }
 
-pub table verdict(stars: Size) -> Str {
-  0    => "The complaints desk would like a word."
-  1    => "They got there. Some of them."
-  2    => "A good run, but there was room for one more."
-  else => "Everyone carried, and not a stop missed!"
+pub table verdict(stars: Size, left_behind: Int) -> Str {
+  0 | _ => "The complaints desk would like a word."
+  1 | _ => "They got there. Some of them."
+  2 | 0 => "A good run, but not everyone got off at their stop."
+  2 | _ => "A good run, but there was room for one more."
+  _ | _ => "Everyone carried, and not a stop missed!"
 }
