@@ -8,8 +8,8 @@ There are five lines, and each can be run with everyone carried and no stop miss
     stet build
     tmp/main
 
-It needs a terminal of at least 80×24, and saves nothing. So Q asks before it quits: Y quits, and any
-other key goes back. Ctrl-C quits at once.
+It needs a terminal of at least 80×24, and saves nothing. So Q asks before it quits: Y quits, and
+any other key goes back. Ctrl-C quits at once.
 
     ╔════╡────┤├────╞════╗
     ║  ·  (~~>_<~~~)╭^_^╮║     The letter is a rider's stop.
@@ -149,5 +149,6 @@ The rules know nothing about the screen. In src/, push, spring, route and alight
 car puts them together, trip keeps the score, and lines has the puzzles. moves says what boarding
 and nudging have to do, for the claims alone. For tips, search proposes a plan with the help of
 outlook and position, solutions has a perfect one for each line, plan plays one by the real rules,
-and adviser keeps the promises. position also tells whether a jump would change anything. game and
-app hold the state of the interface, view has the keys, and the rest draw.
+and adviser keeps the promises, and carries them back over an undo. position also tells whether a
+jump would change anything. game and app hold the state of the interface, view has the keys, and the
+rest draw.
