@@ -93,6 +93,9 @@ None.
 - In the help or the look down the line, Q only closes that page. Ctrl-Z takes away any of the
   three pages, those two and the question before quitting, and still suspends the program.
 - Esc counts however soon the next key follows. So Alt and a letter, which a terminal sends in the
-  same way, is Esc and then that letter.
+  same way, is Esc and then that letter. The limit is that Esc is lost when `[`, a capital O, or a
+  capital P or `]` and a digit come at once, since terminals begin their own keys and replies that
+  way. The last two can swallow the next keys as well, and so can the starts of a few rarer replies,
+  such as `P>` and `_G`.
 - Esc followed by Tab is those two keys, even on a terminal that sends Shift+Tab that way.
 - A held Enter goes on from the end of a line, through the list and into the next line.

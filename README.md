@@ -52,7 +52,8 @@ tips. G carries it out. If the promise is short of the full score, the tip also 
 of U lead back to a tip that promises all of it.
 
 Tips cost no points, but from its first tip a run is marked "with tips". It earns no stars, and the
-list of lines shows its score apart from your own best. R begins an unmarked run.
+list of lines shows your best score with tips only if it's higher than your own best, or you have
+none. R begins an unmarked run.
 
 A tip doesn't always find the best play. A low promise doesn't mean that a perfect run is impossible,
 and a later tip may promise more. The promise is:
