@@ -2,6 +2,7 @@
 import random
 import ./app { Overlay }
 import ./car { Spot }
+import ./playing/player { wandering }
 import ./solutions { perfect_runs }
 
 const up = "\x1b[A"
@@ -268,17 +269,6 @@ test "the screen marks the station, the attendant's spot and the key for each ri
 
   expect rows[19..21]
     == [" nudge ╰ C ╯ (~~ D ~~~) ╰ D ╯ ╰ D ╯ ╰ C ╯", "   0     1      [2]       3     4     5"]
-}
-
-test "Q quits from a window that's too small, even if the help or the question was open" {
-  var app = App.new(), session = ui.Session.new((80, 24))
-  session.send_keys(each("?", "q"))
-  _ = render(edit session, edit app)
-  session.resize((79, 24))
-  expect render(edit session, edit app).contains("or press Q")
-  session.send_keys(each("q", "Q"))
-  _ = render(edit session, edit app)
-  expect session.has_quit()
 }
 
 test "Enter doesn't run a line behind the notice about a small window" {
@@ -780,24 +770,6 @@ fn seen(game: Game) -> Text {
   "{trip.station} {car} {trip.waiting} {trip.pushes_left} {trip.score()} {trip.carried.size} {trip.missed.size}"
 }
 
-const wandering: List<Text> = [
-  "w",
-  "a",
-  "2d",
-  "0a",
-  right,
-  "\r",
-  "\r",
-  "u",
-  "r",
-  "tg",
-  "b",
-  "b",
-  "j",
-  "{escape}1",
-  "{escape}2",
-]
-
 test "after any keys, J goes to that line's last B, and U comes straight back" (choices: List<u8>) {
   var app = App.new(), session = ui.Session.new((80, 24)), bookmarked = Map<Int, (Text, Bool)>()
   app.play()
@@ -822,90 +794,5 @@ test "after any keys, J goes to that line's last B, and U comes straight back" (
       game.undo()
       expect game.trip == before.trip and game.is_marked == before.is_marked
     }
-  }
-}
-
-const quit_question = "Quit? Nothing is saved."
-
-fn quits_after(keys: Str) -> Bool {
-  var app = App.new(), session = ui.Session.new((80, 24))
-  session.send_keys(keys, uses_alt: false)
-  _ = render(edit session, edit app)
-  session.has_quit()
-}
-
-test "Q asks first, in a game, at its end and on the list, and Y quits" {
-  asked = each("11wt", "1\r\r\r", "11wt{escape}", "") + each("q", "Q")
-  expect not quits_after(asked)
-  expect rows_of(screen_after_all(asked)) == [quit_question, "Y quit   Any other key back"]
-  expect quits_after(asked + each("y", "Y"))
-}
-
-test "another key takes the question away, and leaves the game and its tip as they were" {
-  keys = "11wtq{each("w", "q", "\r", escape)}"
-  expect not quits_after(keys) and screen_after_all(keys) == screen_after("1wt")
-  expect shows(keys, ["Score 10 of", "7 pushes left", "Tip: "])
-}
-
-test "Y does nothing when no question is showing" {
-  opening = each("", "1", "1qq", "1?q")
-  expect not quits_after("{opening}y")
-  expect screen_after_all("{opening}y") == screen_after_all(opening)
-  expect not quits_after("1{each("?", "l")}y")
-}
-
-test "Y doesn't answer a question that's hidden by a small window" {
-  var app = App.new(), session = ui.Session.new((80, 24))
-  session.send_keys("q")
-  _ = render(edit session, edit app)
-  session.resize((79, 24))
-  session.send_keys("y")
-  _ = render(edit session, edit app)
-  session.resize((80, 24))
-  expect render(edit session, edit app).contains(quit_question) and not session.has_quit()
-}
-
-// Plays those of `wandering`, and waits for the riders to walk off.
-fn app_after(choices: [u8]) -> App {
-  var app = App.new(), session = ui.Session.new((80, 24))
-  app.play()
-  for choice in choices.first_items(12) {
-    session.send_keys(wandering[choice % wandering.size], uses_alt: false)
-  }
-
-  session.send_keys("x")
-  _ = render(edit session, edit app)
-  app
-}
-
-test "wherever the player is, no one key but Ctrl-C ends the program" (choices: List<u8>) {
-  start = app_after(choices)
-  for byte in u8(0)..128 {
-    if byte == '\x03' { continue }
-
-    var app = copy start, session = ui.Session.new((80, 24))
-    session.send_keys("{Char(byte)}", uses_alt: false)
-    _ = render(edit session, edit app)
-    expect not session.has_quit()
-  }
-}
-
-test "wherever the player is, Q and any key but Y change nothing" (
-  choices: List<u8>,
-  key: Key,
-  mods: Mods,
-) {
-  if (key, mods) is (:char('y' | 'Y'), :plain) | (:char('c'), :ctrl) { return }
-  before = app_after(choices)
-  var app = copy before, session = ui.Session.new((80, 24))
-  session.send_keys("q")
-  session.send_event(:key(key, mods))
-  _ = render(edit session, edit app)
-  expect not session.has_quit() and app == before
-
-  for other in every_key {
-    session.send_keys("q{other}", uses_alt: false)
-    _ = render(edit session, edit app)
-    expect not session.has_quit() and app == before
   }
 }
