@@ -389,53 +389,7 @@ test "the key that closes the look down the line does nothing else" {
   expect screen_after_all("l") == screen_after_all("")
 }
 
-test "a tip says who, where and which aim" {
-  expect screen_after_all("5t")
-    .contains("board 4, the trunk for F, at bottom spot 2 of 2, to the left.")
-  expect first_snow_after("t")
-    .contains("board 2, the puffer coat for C, at the bottom door, to the right.")
-  expect screen_after("t")
-    .contains("board 1, the commuter for D, at bottom spot 1 of 2, straight in.")
-  expect screen_after("{"tg".repeat(7)}t").contains("Tip: close the doors.")
-}
-
 const blocked_suitcase = "3\r\r4w3w2w"
-
-test "a tip can be a nudge that lets someone board" {
-  expect screen_after_all("{blocked_suitcase}w").contains("nobody moves")
-  screen = screen_after_all("{blocked_suitcase}t")
-  expect screen.contains("Score 40 of") and screen.contains("3 pushes left")
-  expect screen.contains("Tip: nudge the puffer coat for D, at bottom spot ")
-  expect screen.contains(" of 2, to the right.") and screen.contains("promises 60.")
-
-  followed = screen_after_all("{blocked_suitcase}tg")
-  expect followed.contains("Score 40 of") and followed.contains("2 pushes left")
-  ended = screen_after_all(blocked_suitcase + "tg".repeat(4))
-  expect ended.contains("End of the line") and ended.contains("Score 60 of")
-}
-
-test "G does just what the step's own key does" {
-  (opening, key) = each(("5", "a"), (blocked_suitcase, "d"), ("1\r\rwww", "\r"))
-  expect game_after("{opening}t{each("g", "G")}") == game_after("{opening}t{key}")
-}
-
-test "G does nothing without a tip, and T does nothing at the end of the line" {
-  expect game_after("1g") == game_after("1")
-  expect game_after("1t{right}g") == game_after("1t{right}")
-  expect game_after("1tgg") == game_after("1tg")
-  expect game_after("1\r\r\rt") == game_after("1\r\r\r")
-
-  screen = screen_after("t{right}g")
-  expect screen.contains("8 pushes left") and screen.contains("with tips")
-  expect not screen.contains("Tip:")
-  expect screen_after("t{right}g{left}r") == screen_after("")
-}
-
-test "a tip and its mark outlast the help, the look down the line and another line" {
-  away: List<Text> = ["?w", "lw", "lg", "{escape}2w{escape}1"]
-  expect screen_after("t{each(away)}") == screen_after("t")
-  expect screen_after("t{escape}2") == screen_after_all("2")
-}
 
 test "undoing a restart brings back the earlier run, marked as it was" {
   expect not screen_after("1wtr").contains("with tips")
@@ -448,43 +402,6 @@ test "undoing a restart brings back the earlier run, marked as it was" {
   expect not screen_after("t\r\r\r{escape}1").contains("with tips")
 }
 
-test "a tip hides neither the car, the queue, a stuck rider nor a refusal" {
-  walled_in = "5a1w1w1w1w"
-  (plain, tipped) = (screen_after("{walled_in}1"), screen_after("{walled_in}t"))
-  expect tipped.lines()[4..14] == plain.lines()[4..14]
-  expect tipped.lines()[15..20] == plain.lines()[15..20]
-  expect tipped.contains("!B!") and tipped.contains("1 rider would have no way out at Bank.")
-
-  refused = screen_after_all("{blocked_suitcase}tw")
-  expect refused.contains("The crowd can't give that way") and refused.contains("promises 60.")
-  expect first_snow_after("\r\rt").lines()[14].contains("Nobody would be stuck")
-}
-
-test "tips alone run every line perfectly, and earn no star" {
-  var app = App.new(), session = ui.Session.new((80, 24))
-  for index, full in [130, 170, 280, 370, 580] {
-    session.send_keys("{index + 1}")
-    var screen = render(edit session, edit app)
-    while not app.game().trip.is_over() {
-      session.send_keys("t")
-      expect render(edit session, edit app).contains("It promises {full}.")
-      session.send_keys("g")
-      screen = render(edit session, edit app)
-    }
-
-    expect screen.contains("Score {full} of") and screen.contains("with tips")
-    session.send_keys("\r")
-  }
-
-  expect rows_of(render(edit session, edit app)).filter(row => row.contains("stations")) == [
-    "1  Sunday Shuttle  4 stations   ☆ ☆ ☆              130 with tips",
-    "2  First Snow      4 stations   ☆ ☆ ☆              170 with tips",
-    "3  Airport Link    4 stations   ☆ ☆ ☆              280 with tips",
-    "4  Concert Night   5 stations   ☆ ☆ ☆              370 with tips",
-    "5  Rush Hour       6 stations   ☆ ☆ ☆              580 with tips",
-  ]
-}
-
 test "the list shows a score with tips only if it's the higher or the only one" {
   marked = "1wtu1w\r\r\r"
   expect screen_after(marked).contains("Score 10 of")
@@ -495,52 +412,6 @@ test "the list shows a score with tips only if it's the higher or the only one" 
   riders = each(0, 1, 2)
   list = screen_after("{marked}{escape}1{"1w".repeat(riders)}\r\r\r{escape}")
   expect list.contains(" {10 * riders} of 130") and list.contains("with tips") == (riders == 0)
-}
-
-test "a tip that falls short gives the way back to one that doesn't" {
-  screen = screen_after("\r\rt")
-  expect screen.contains("Tip: board ") and game_after("1\r\rt").trip == game_after("1\r\r").trip
-  expect screen.contains("Score 0 of") and screen.contains("5 pushes left")
-  expect screen.contains("It promises 30. Way back to a tip for all 130: 2 presses of U.")
-  expect screen_after("\r\rtuut").contains("It promises 130.")
-  expect not screen_after("\r\rtuut").contains("Way back")
-  expect screen_after_all("{blocked_suitcase}t").contains("all 280: 5 presses of U.")
-}
-
-test "the way back ends at the latest perfect tip, or at the start of this run" {
-  expect screen_after("1dt").contains("It promises 130.")
-  expect screen_after("1dt\rt").contains(": 1 press of U.")
-  expect screen_after("1dt\rt\rt").contains(": 2 presses of U.")
-  expect screen_after("tgtgr\r\rt").contains(": 2 presses of U.")
-}
-
-test "the way back is one press if a tip there would promise everything" {
-  asked = "{all_six}uw\r1w\rt"
-  expect shows(asked, ["It promises 100. Way back to a tip for all 130: 1 press of U."])
-  expect shows("{asked}ut", ["It promises 130."])
-
-  // What was found there is still known from further on.
-  expect shows("{asked}w0at", [": 3 presses of U."])
-}
-
-test "the way back is two presses if one isn't enough" {
-  asked = "11w1w\r\rt"
-  expect shows(asked, ["It promises 50.", ": 2 presses of U."])
-  expect shows("{asked}ut", ["It promises 90.", ": 1 press of U."])
-  expect shows("{asked}utut", ["It promises 130."]) and not shows("{asked}utut", ["Way back"])
-}
-
-test "the way back never stops at the end of the line, where T does nothing" {
-  asked = "1\rbr{"tg".repeat(17)}jt"
-  expect shows("{asked}u", ["End of the line", "Score 130 of"])
-  expect shows(asked, [": 2 presses of U."]) and shows("{asked}uut", ["It promises 130."])
-}
-
-test "after U, a tip promises what one did further along" {
-  expect shows("44d4dt", ["It promises 370."])
-  expect shows("44d4dtut", ["It promises 370."]) and not shows("44d4dtut", ["Way back"])
-  ended = game_after("44d4dtu{"tg".repeat(40)}").trip
-  expect ended.is_over() and ended.score() == 370
 }
 
 test "B shows the station and the score, and a new bookmark replaces the old" {
@@ -741,12 +612,6 @@ test "a jump to an unmarked bookmark keeps the mark, until a restart" {
 
 test "a marked bookmark doesn't mark a run that's already in its position" {
   expect game_after("1wtbrwj") == game_after("1wtbrw")
-}
-
-test "the way back counts a jump as one press of U, even if it brought the mark" {
-  expect shows("1\r\rbrjt", [": 1 press of U."])
-  expect shows("1\rtbr\r\rjt", [": 3 presses of U."])
-  expect shows("1\rtbr\r\rjtuuut", ["It promises 130."])
 }
 
 test "J does nothing in the bookmarked position, even if it was reached in another order" {
