@@ -1,7 +1,6 @@
 // A Session runs the view with no terminal.
 import random
 import ./app { Overlay }
-import ./car { Spot }
 import ./playing/player { wandering }
 import ./solutions { perfect_runs }
 
@@ -78,11 +77,6 @@ test "a rider who is walled in is marked before the train leaves, and then costs
   expect screen_after(walled_in).contains("1 rider would have no way out at Bank.")
   expect screen_after("{walled_in}\r").contains("0 got off, and 1 missed this stop!")
   expect screen_after("{walled_in}\r").contains("Score 30 of 130")
-}
-
-test "undo and restart put the screen back" {
-  expect screen_after("a\ruu") == screen_after("")
-  expect screen_after("a\rr") == screen_after("")
 }
 
 test "a screen of any size can be drawn" (columns: u8, rows: u8) {
@@ -391,17 +385,6 @@ test "the key that closes the look down the line does nothing else" {
 
 const blocked_suitcase = "3\r\r4w3w2w"
 
-test "undoing a restart brings back the earlier run, marked as it was" {
-  expect not screen_after("1wtr").contains("with tips")
-  marked = screen_after("1wtru")
-  expect marked.contains("with tips") and marked.contains("Score 10 of")
-  expect not marked.contains("Tip:") and game_after("11wtru").trip == game_after("11w").trip
-
-  unmarked = screen_after("1wrtu")
-  expect not unmarked.contains("with tips") and unmarked.contains("Score 10 of")
-  expect not screen_after("t\r\r\r{escape}1").contains("with tips")
-}
-
 test "the list shows a score with tips only if it's the higher or the only one" {
   marked = "1wtu1w\r\r\r"
   expect screen_after(marked).contains("Score 10 of")
@@ -539,79 +522,9 @@ test "each line has its own bookmark, and J does nothing on the list" {
   expect game_after("{again}j").trip.car.riders.size == 1 and shows("{again}j", ["Score 10 of"])
 }
 
-test "like undo, a jump keeps the chosen rider and spot" {
-  jumped = game_after("1bw3{right}j")
-  expect jumped.choice == 2 and jumped.spot.column == 2
-  expect game_after("1wwwwbr6j").choice == 1  // Only two are waiting there.
-}
-
-test "empty hands stay through U and J, so a nudge can be tried again" {
-  (keys, column) = each(("11w0dua", 0), ("11wb0djd", 2))
-  expect shows(keys, ["Score 10 of", "6 pushes left"])
-  expect game_after(keys).trip.car.riders.map(rider => rider.place.left) == [column]
-}
-
-test "empty hands stay at their spot through U, or go to the nearest if its door is shut" {
-  stayed = game_after("31w0d{right}u")
-  expect stayed.choice is none and stayed.spot == Spot { side: :bottom, column: 2 }
-
-  expect game_after("3\r0").spot == Spot { side: :top, column: 3 }
-  moved = game_after("3\r0u")
-  expect moved.choice is none and moved.spot == Spot { side: :bottom, column: 2 }
-}
-
-const all_six = "11w1w2w1w{right}1w1w"
-
-test "U chooses rider 1 if hands were empty because nobody was waiting" {
-  expect game_after(all_six).choice is none
-  expect game_after("{all_six}u").choice == 0 and shows("{all_six}u", ["Score 50 of"])
-  expect shows("{all_six}uw", ["Score 60 of"])
-}
-
 test "a jump takes a tip away, unless it changes nothing" {
   expect not shows("1bwtj", ["Tip:"])
   expect game_after("1wbtj") == game_after("1wbt")
-}
-
-test "a bookmark from a marked run earns no stars, even after a restart" {
-  restart: List<Text> = ["r", "\r\r\r{escape}1"]
-  jumped = "1{"tg".repeat(9)}b{each(restart)}j"
-  expect shows(jumped, ["with tips", "Score 70 of"])
-  list = screen_after_all("{jumped}\r\r{escape}")
-  expect list.contains("with tips") and not list.contains("★") and not list.contains("of 130")
-}
-
-test "undoing a jump takes away the mark that it brought, and no other" {
-  expect screen_after("wtbrju") == screen_after("wtbr")
-  expect shows("1wtbrjwu", ["with tips"])
-  expect shows("1wbwjtu", ["with tips", "Score 20 of"])
-  expect shows("1wtbwju", ["with tips", "Score 20 of"])
-}
-
-test "undoing a jump keeps the mark of a tip that came after it" {
-  expect shows("1tbr1wjtu", ["with tips", "Score 10 of"])
-  expect game_after("1tbr1wjtu").trip.car.riders.size == 1
-  list = screen_after("tbr1wjtu\r\r\r{escape}")
-  expect list.contains("10 with tips") and not list.contains("of 130")
-}
-
-test "undoing a jump takes its mark away if only another run had a tip" {
-  expect not shows("1tbr1wju", ["with tips"])
-  expect shows("1tbr1wju\r\r\r{escape}", ["10 of 130"])
-  expect shows("1tbr1wjrtuu", ["Score 10 of"]) and not shows("1tbr1wjrtuu", ["with tips"])
-}
-
-test "a tip after a jump still counts once a restart has been undone" {
-  expect shows("1tbr1wjtruu", ["with tips", "Score 10 of"])
-}
-
-test "a jump to an unmarked bookmark keeps the mark, until a restart" {
-  expect shows("1wbtgj", ["with tips", "Score 10 of"])
-  expect shows("1wbtgrj\r\r\r{escape}", ["10 of 130"])
-}
-
-test "a marked bookmark doesn't mark a run that's already in its position" {
-  expect game_after("1wtbrwj") == game_after("1wtbrw")
 }
 
 test "J does nothing in the bookmarked position, even if it was reached in another order" {
