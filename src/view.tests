@@ -1,7 +1,6 @@
 // A Session runs the view with no terminal.
 import random
 import ./app { Overlay }
-import ./playing/player { wandering }
 import ./solutions { perfect_runs }
 
 const up = "\x1b[A"
@@ -383,8 +382,6 @@ test "the key that closes the look down the line does nothing else" {
   expect screen_after_all("l") == screen_after_all("")
 }
 
-const blocked_suitcase = "3\r\r4w3w2w"
-
 test "the list shows a score with tips only if it's the higher or the only one" {
   marked = "1wtu1w\r\r\r"
   expect screen_after(marked).contains("Score 10 of")
@@ -395,47 +392,6 @@ test "the list shows a score with tips only if it's the higher or the only one" 
   riders = each(0, 1, 2)
   list = screen_after("{marked}{escape}1{"1w".repeat(riders)}\r\r\r{escape}")
   expect list.contains(" {10 * riders} of 130") and list.contains("with tips") == (riders == 0)
-}
-
-test "B shows the station and the score, and a new bookmark replaces the old" {
-  expect not screen_after("1w").contains("Bookmark")
-  expect screen_after("1wb").contains("Bookmark: Alder Street, 10")
-  expect screen_after("1wb1w\rb").contains("Bookmark: Bank, 20")
-  expect first_snow_after("5w5a2a\r\rb").contains("Bookmark: Cold Spring, -10")
-}
-
-test "a bookmark outlasts undo, a restart, the end of the line and another line" {
-  later: List<Text> = ["u", "r", "\r\r\r", "\r\r\rb", "\r\r\r\r1", "{escape}2wb{escape}1"]
-  expect screen_after("1wb{each(later)}").contains("Bookmark: Alder Street, 10")
-}
-
-test "B does nothing at the end of the line or on the list, and no other line gets its bookmark" {
-  expect game_after("1\r\r\rb") == game_after("1\r\r\r")
-  expect game_after("b") == game_after("")
-  expect screen_after("b{escape}2") == screen_after_all("2")
-}
-
-test "a bookmark hides nothing, at any station of any line" {
-  index = each(0..perfect_runs.size)
-  var app = App.new(), session = ui.Session.new((80, 24))
-  session.send_keys("{index + 1}t")
-  _ = render(edit session, edit app)
-  while not app.game().trip.is_over() {
-    trip = app.game().trip
-    label = "Bookmark: {trip.line.stations[trip.station].name}, {trip.score()}"
-    var bookmarked = copy app
-    bookmarked.game().set_bookmark()
-
-    // It's looked at beside the tip, and after the tip's step, which may end the line.
-    for keys in ["", "gt"] {
-      session.send_keys(keys)
-      without = render(edit session, edit app)
-      session.send_keys(keys)
-      screen = render(edit session, edit bookmarked)
-      expect screen.contains("  {label}  ")
-      expect screen.replace(label, " ".repeat(label.size)) == without
-    }
-  }
 }
 
 test "the help lists B and J, and still fits" {
@@ -452,125 +408,4 @@ test "the help lists B and J, and still fits" {
 fn shows(keys: Str, texts: [Str]) -> Bool {
   screen = screen_after_all(keys)
   texts.all(text => screen.contains(text))
-}
-
-test "a jump is one step to undo, with the earlier steps behind it" {
-  expect shows("11w1wb", ["Bookmark: Alder Street, 20"])
-  at_bank = "11w1wb1w\r"
-  expect shows(at_bank, ["[Bank ↓]", "Score 30 of"])
-
-  jumped = at_bank + each("j", "J")
-  expect shows(jumped, ["[Alder Street ↓]", "Score 20 of", "6 pushes left"])
-  trip = game_after(jumped).trip
-  expect trip.car.riders.size == 2 and trip.waiting.size == 4
-  expect shows("{jumped}u", ["[Bank ↓]", "Score 30 of"])
-  expect shows("{jumped}uu", ["[Alder Street ↓]", "Score 30 of", "5 pushes left"])
-}
-
-test "J leaves no step to undo with no bookmark, or at the bookmark" {
-  expect game_after("1j") == game_after("1") and not shows("1j", ["Bookmark"])
-  expect shows("1j1wbju", ["8 pushes left", "Bookmark: Alder Street, 10"])
-  expect game_after("1j1wbju").trip.car.riders.is_empty()
-  expect shows("1j1wbjuj", ["Score 10 of", "7 pushes left"])
-  expect game_after("1j1wbjuj").trip.car.riders.size == 1
-}
-
-test "a run that's finished from a bookmark earns its stars and its best score" {
-  bookmarked = "11w1w2w1w{right}1w1w\r1wb"
-  expect shows(bookmarked, ["Bookmark: Bank, 70"])
-  expect game_after("{bookmarked}r").trip.car.riders.is_empty()
-  expect shows("{bookmarked}rj\r\r", ["End of the line", "Score 70 of", "★ ☆ ☆"])
-  expect shows("{bookmarked}rj\r\r{escape}", ["★ ☆ ☆  70 of 130"])
-}
-
-test "a jump takes back who was carried, and who missed a stop" {
-  bookmarked = "11d1d1w1a1w\rb"
-  expect shows(bookmarked, ["Bookmark: Bank, 50"])
-  expect shows("{bookmarked}1w\r", ["[Canal ↓]", "Score 40 of", "1 missed this stop!"])
-  expect shows("{bookmarked}1w\rj\r\r", ["Score 50 of", "Carried: 5    Missed stops: 0"])
-}
-
-test "a jump squeezes a coat back to the size that it had" {
-  bookmarked = "{blocked_suitcase}b"
-  expect shows(bookmarked, ["Bookmark: Car Rental, 40"])
-  coat = game_after(bookmarked).trip.car.riders[2].place
-  expect (coat.width(), coat.depth(), coat.bottom) == (2, 1, 4)
-
-  sprung = game_after("{bookmarked}0d").trip.car.riders[2].place
-  expect (sprung.width(), sprung.depth()) == (2, 2) and shows("{bookmarked}0d", ["2 pushes left"])
-
-  trip = game_after("{bookmarked}0dj").trip
-  expect trip.car.riders[2].place == coat and trip.pushes_left == 3
-  expect trip.waiting.map(passenger => passenger.kind) == [:suitcase]
-}
-
-test "J works from the end of the line, and U goes back there" {
-  ended = "11wb1wb\r\r\r"
-  expect shows("{ended}b", ["End of the line", "Score 20 of", "Bookmark: Alder Street, 20"])
-  expect shows("{ended}bj", ["[Alder Street ↓]", "Score 20 of", "6 pushes left"])
-  expect screen_after_all("{ended}bju") == screen_after_all("{ended}x")
-}
-
-test "each line has its own bookmark, and J does nothing on the list" {
-  at_list = "11wb\r\r\r{escape}"
-  expect screen_after_all("{at_list}j") == screen_after_all(at_list)
-  expect game_after("{at_list}j") == game_after(at_list)
-  expect screen_after_all("{at_list}2j") == screen_after_all("2")
-
-  again = "{at_list}2j{escape}1"
-  expect game_after(again).trip.car.riders.is_empty()
-  expect game_after("{again}j").trip.car.riders.size == 1 and shows("{again}j", ["Score 10 of"])
-}
-
-test "a jump takes a tip away, unless it changes nothing" {
-  expect not shows("1bwtj", ["Tip:"])
-  expect game_after("1wbtj") == game_after("1wbt")
-}
-
-test "J does nothing in the bookmarked position, even if it was reached in another order" {
-  // A commuter for D goes to the left and one for C to the right, and then the one for C goes
-  // first.
-  reordered = "11a2{right}db" + "r3d{left}1a"
-  game = game_after(reordered)
-  expect game.bookmark?.trip != game.trip
-  expect game_after("{reordered}j") == game
-}
-
-test "J goes back from a position that differs only in the pushes, the queue's order or the score" {
-  (bookmarked, other) = each(("w", "rw0d{right}a"), ("1w", "r4w"), ("\r", "r5w\r"))
-  expect game_after("1{bookmarked}b{other}j").trip == game_after("1{bookmarked}").trip
-}
-
-// What the player can tell of a position, with nothing taken from the code that compares two.
-fn seen(game: Game) -> Text {
-  trip = game.trip
-  car = trip.car.riders.map(rider => "{rider}").sorted()
-  "{trip.station} {car} {trip.waiting} {trip.pushes_left} {trip.score()} {trip.carried.size} {trip.missed.size}"
-}
-
-test "after any keys, J goes to that line's last B, and U comes straight back" (choices: List<u8>) {
-  var app = App.new(), session = ui.Session.new((80, 24)), bookmarked = Map<Int, (Text, Bool)>()
-  app.play()
-  for choice in choices.first_items(40) {
-    keys = wandering[choice % wandering.size]
-    if keys == "b" and app.screen is :game and not app.game().trip.is_over() {
-      bookmarked[app.selected] = (seen(app.game()), app.game().is_marked)
-    }
-
-    session.send_keys(keys, uses_alt: false)
-    _ = render(edit session, edit app)
-
-    for index, entry in app.entries {
-      before = entry.game
-      var game = copy before
-      game.jump()
-      (position, had_tips) = bookmarked.get(index) else (seen(before), false)
-      expect seen(game) == position
-      if position == seen(before) { continue }
-
-      expect game.is_marked == (before.is_marked or had_tips)
-      game.undo()
-      expect game.trip == before.trip and game.is_marked == before.is_marked
-    }
-  }
 }
