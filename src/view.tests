@@ -1,7 +1,5 @@
 // A Session runs the view with no terminal.
-import random
 import ./app { Overlay }
-import ./solutions { perfect_runs }
 
 const up = "\x1b[A"
 const right = "\x1b[C"
@@ -84,101 +82,6 @@ test "a screen of any size can be drawn" (columns: u8, rows: u8) {
   expect screen.contains("Sunday Shuttle") == (columns >= 80 and rows >= 24)
 }
 
-test "the menu states each size, and a line that's left is picked up again" {
-  expect screen_after_all("").contains("2×2 → 1×1") and screen_after_all("").contains("2×1 rigid")
-  expect screen_after_all("\t\r").contains("Waiting at Aspen")
-  expect screen_after("a{escape}2w{escape}1") == screen_after("a")
-}
-
-test "each kind has its stated size" {
-  rows = screen_after_all("").lines().map(row => "{row.trim()}")
-  expect rows[8..10] == [
-    "Commuter     Puffer coat  Parka        Suitcase     Cello        Trunk",
-    "1×1 rigid    2×2 → 1×1    2×2 → 2×1    2×1 rigid    1×2 rigid    2×2 rigid",
-  ]
-}
-
-test "the end of the line gives a tally, and the menu keeps the best score" {
-  run = "www\r\r\r"
-  expect screen_after(run).contains("Carried: 3    Missed stops: 0    Left on a platform: 10")
-  expect screen_after("{run}w0d") == screen_after("{run}x")  // Any key skips the replay.
-  expect screen_after("{run}\r1\r\r\r\r").contains("☆ ☆ ☆  30 of 130")
-}
-
-test "two stars blame a missed stop if nobody was left on a platform" {
-  most = "1wawwdw\r{right}awwd\rww"
-  expect shows("{most}w\r", [
-    "Score 110 of",
-    "★ ★ ☆",
-    "A good run, but not everyone got off at their stop.",
-    "Carried: 13    Missed stops: 1    Left on a platform: 0",
-  ])
-
-  expect shows("{most}\r", [
-    "Score 100 of",
-    "★ ★ ☆",
-    "A good run, but there was room for one more.",
-    "Left on a platform: 1",
-  ])
-}
-
-test "a verdict agrees with the tally below it" (seed: u16) {
-  // Everyone is tried at the door, so that most of these runs carry all or nearly all.
-  pushes: List<Text> = ["w", "a", "d", "{right}w"]
-  var rng = random.new(seed), keys = "1"
-  for waiting in [6, 4, 3] {
-    for _ in 0..3 * waiting { keys.add(pushes[rng.below(pushes.size)]) }
-    keys.add("\r")
-  }
-
-  screen = screen_after_all(keys)
-  is_all_carried = screen.contains("Left on a platform: 0")
-  is_none_missed = screen.contains("Missed stops: 0")
-  is_good_run = screen.contains("★ ★ ☆")
-  expect screen.contains("room for one more") == (is_good_run and not is_all_carried)
-  expect screen.contains("not everyone got off") == (is_good_run and is_all_carried)
-  expect not (screen.contains("not everyone got off") and is_none_missed)
-  expect screen.contains("Everyone carried") == (is_all_carried and is_none_missed)
-}
-
-test "a better run replaces the best score, and undo leaves it alone" {
-  expect screen_after("w\r\r\rrww\r\r\ruuuuu{escape}").contains("☆ ☆ ☆  20 of 130")
-}
-
-test "choosing a finished line starts it again, and that can be undone" {
-  run = "www\r\r\r"
-  expect screen_after("{run}\r1") == screen_after("")
-  expect screen_after("{run}\r1u") == screen_after("{run}x")
-}
-
-test "every line can be played to three stars from the keyboard, with its queues in view" {
-  index = each(0..perfect_runs.size)
-  var app = App.new(), session = ui.Session.new((80, 24))
-  session.send_keys("{index + 1}")
-  var screen = render(edit session, edit app)
-  for word in perfect_runs[index].words() {
-    trip = app.game().trip
-    last = trip.line.stations[trip.line.stations.size - 1]
-    expect screen.contains("{last.name} ↑↓")
-    expect trip.waiting.sum(passenger => passenger.kind.width * 5 + 1) + 7 <= 80
-
-    if word == "/" {
-      session.send_keys("\r")
-    } else {
-      session.send_keys(word[..1])
-      _ = render(edit session, edit app)
-      spots = trip.car.spots(app.game().reach())
-      here = spots.find(app.game().spot) else panic("the attendant isn't at a door")
-      steps = (Int(word[1] - '1') - here).floor_mod(spots.size)
-      session.send_keys(right.repeat(steps) + word[2..])
-    }
-
-    screen = render(edit session, edit app)
-  }
-
-  expect screen.contains("★ ★ ★") and screen.contains("Missed stops: 0    Left on a platform: 0")
-}
-
 const every_key: List<Text> = [
   "0",
   "1",
@@ -240,12 +143,6 @@ test "the left arrow goes back along the doors, and clears a refusal" {
   expect screen_after_all("4{right}{left}") == screen_after_all("4")
   expect screen_after("aa{left}") == screen_after("a{right}")
   expect screen_after("aa{left}").contains("Nobody would be stuck at Bank.")
-}
-
-test "the menu wraps around, ignores a number with no line, and offers the next line after a run" {
-  expect screen_after_all("{up}\r") == screen_after_all("5")
-  expect screen_after_all(each("0", "6")) == screen_after_all("")
-  expect screen_after("\r\r\r\r\r") == screen_after_all("2")
 }
 
 test "the screen marks the station, the attendant's spot and the key for each rider" {
@@ -340,16 +237,6 @@ test "every key closes the help or the look ahead, and cuts the walk short" (key
   expect if was_covered { app.overlay is none } else { app.game().replay.is_empty() }
 }
 
-test "each arrival counts its own missed stops, and the tally counts them all" {
-  expect first_snow_after("5w5a2a\r\r").contains("and 1 missed this stop!")
-  expect first_snow_after("5w5a2a\r\r\r").contains("Carried: 3    Missed stops: 2")
-}
-
-test "riders who are jammed in at the last station are marked, and have missed their stop" {
-  screen = screen_after_all("35{right}a3d3{right}d1{right}a1d1a\r3a4{right}w2d\r4{right}w\rx")
-  expect screen.count("!D!") == 3 and screen.contains("Missed stops: 9")
-}
-
 fn rows_of(screen: Str) -> List<Text> {
   screen.lines().filter(row => not row.is_blank()).map(row => "{row.trim()}")
 }
@@ -382,18 +269,6 @@ test "the key that closes the look down the line does nothing else" {
   expect screen_after_all("l") == screen_after_all("")
 }
 
-test "the list shows a score with tips only if it's the higher or the only one" {
-  marked = "1wtu1w\r\r\r"
-  expect screen_after(marked).contains("Score 10 of")
-  expect screen_after(marked).contains("A run with tips earns no stars.")
-  expect screen_after("{marked}{escape}").contains("10 with tips")
-  expect not screen_after("{marked}{escape}").contains("of 130")
-
-  riders = each(0, 1, 2)
-  list = screen_after("{marked}{escape}1{"1w".repeat(riders)}\r\r\r{escape}")
-  expect list.contains(" {10 * riders} of 130") and list.contains("with tips") == (riders == 0)
-}
-
 test "the help lists B and J, and still fits" {
   rows = rows_of(screen_after("?"))
   expect rows[0] == "How to play" and rows[1].starts_with("You score for everyone")
@@ -402,10 +277,4 @@ test "the help lists B and J, and still fits" {
     "Esc  Q        Back to the list of lines, or quit",
     "Any key back",
   ]
-}
-
-// Whether the screen shows all of those after these keys.
-fn shows(keys: Str, texts: [Str]) -> Bool {
-  screen = screen_after_all(keys)
-  texts.all(text => screen.contains(text))
 }

@@ -1,0 +1,83 @@
+// The stars, the verdict and the tally at the end of the line.
+import random
+import /src/solutions { perfect_runs }
+import ./player { airport_link, first_snow, key_for_line, play, right, skip_walk, sunday_shuttle }
+
+test "the end of the line gives a tally, and the menu keeps the best score" {
+  run = "www\r\r\r"
+  expect play(sunday_shuttle, run).sees("Carried: 3    Missed stops: 0    Left on a platform: 10")
+  expect play(sunday_shuttle, "{run}w0d").screen == play(sunday_shuttle, "{run}{skip_walk}").screen
+  expect play(sunday_shuttle, "{run}\r{sunday_shuttle}\r\r\r\r").sees("☆ ☆ ☆  30 of 130")
+}
+
+test "each arrival counts its own missed stops, and the tally counts them all" {
+  expect play(first_snow, "5w5a2a\r\r").sees("and 1 missed this stop!")
+  expect play(first_snow, "5w5a2a\r\r\r").sees("Carried: 3    Missed stops: 2")
+}
+
+test "riders who are jammed in at the last station are marked, and have missed their stop" {
+  screen = play(
+    airport_link,
+    "5{right}a3d3{right}d1{right}a1d1a\r3a4{right}w2d\r4{right}w\r{skip_walk}",
+  ).screen
+  expect screen.count("!D!") == 3 and screen.contains("Missed stops: 9")
+}
+
+test "two stars blame a missed stop if nobody was left on a platform" {
+  most = "wawwdw\r{right}awwd\rww"
+  expect play(sunday_shuttle, "{most}w\r").sees_all([
+    "Score 110 of",
+    "★ ★ ☆",
+    "A good run, but not everyone got off at their stop.",
+    "Carried: 13    Missed stops: 1    Left on a platform: 0",
+  ])
+
+  expect play(sunday_shuttle, "{most}\r").sees_all([
+    "Score 100 of",
+    "★ ★ ☆",
+    "A good run, but there was room for one more.",
+    "Left on a platform: 1",
+  ])
+}
+
+test "a verdict agrees with the tally below it" (seed: u16) {
+  // Everyone is tried at the door, so that most of these runs carry all or nearly all.
+  pushes: List<Text> = ["w", "a", "d", "{right}w"]
+  var rng = random.new(seed), keys = ""
+  for waiting in [6, 4, 3] {
+    for _ in 0..3 * waiting { keys.add(pushes[rng.below(pushes.size)]) }
+    keys.add("\r")
+  }
+
+  screen = play(sunday_shuttle, keys).screen
+  is_all_carried = screen.contains("Left on a platform: 0")
+  is_none_missed = screen.contains("Missed stops: 0")
+  is_good_run = screen.contains("★ ★ ☆")
+  expect screen.contains("room for one more") == (is_good_run and not is_all_carried)
+  expect screen.contains("not everyone got off") == (is_good_run and is_all_carried)
+  expect not (screen.contains("not everyone got off") and is_none_missed)
+  expect screen.contains("Everyone carried") == (is_all_carried and is_none_missed)
+}
+
+test "every line can be played to three stars from the keyboard, with its queues in view" {
+  index = each(0..perfect_runs.size)
+  var player = play(key_for_line(index))
+  for word in perfect_runs[index].words() {
+    trip = player.game().trip
+    last = trip.line.stations[trip.line.stations.size - 1]
+    expect player.sees("{last.name} ↑↓")
+    expect trip.waiting.sum(passenger => passenger.kind.width * 5 + 1) + 7 <= 80
+
+    if word == "/" {
+      player.press("\r")
+    } else {
+      player.press(word[..1])
+      spots = trip.car.spots(player.game().reach())
+      here = spots.find(player.game().spot) else panic("the attendant isn't at a door")
+      steps = (Int(word[1] - '1') - here).floor_mod(spots.size)
+      player.press(right.repeat(steps) + word[2..])
+    }
+  }
+
+  expect player.sees("★ ★ ★") and player.sees("Missed stops: 0    Left on a platform: 0")
+}
