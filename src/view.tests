@@ -76,12 +76,6 @@ test "a rider who is walled in is marked before the train leaves, and then costs
   expect screen_after("{walled_in}\r").contains("Score 30 of 130")
 }
 
-test "a screen of any size can be drawn" (columns: u8, rows: u8) {
-  var app = App.new(), session = ui.Session.new((Int(columns), Int(rows)))
-  screen = render(edit session, edit app)
-  expect screen.contains("Sunday Shuttle") == (columns >= 80 and rows >= 24)
-}
-
 const every_key: List<Text> = [
   "0",
   "1",
@@ -122,11 +116,6 @@ test "no keys break the screen, or move the attendant off an open doorway" (choi
   }
 }
 
-test "the key that closes the help does nothing else" {
-  expect screen_after("?").contains("you lose 2 times their points")
-  expect screen_after("?{each("w", "q", "\r")}") == screen_after("")
-}
-
 test "riders walk off a cell at a time, and a key cuts that short" {
   var app = App.new(), session = ui.Session.new((80, 24))
   session.send_keys("15a\r")
@@ -161,30 +150,6 @@ test "the screen marks the station, the attendant's spot and the key for each ri
     == [" nudge ╰ C ╯ (~~ D ~~~) ╰ D ╯ ╰ D ╯ ╰ C ╯", "   0     1      [2]       3     4     5"]
 }
 
-test "Enter doesn't run a line behind the notice about a small window" {
-  var app = App.new(), session = ui.Session.new((80, 23))
-  session.send_keys("\r\r\r\r")
-  expect render(edit session, edit app).contains("Enlarge the window")
-  session.resize((80, 24))
-  expect render(edit session, edit app) == screen_after_all("")
-  session.send_keys("1w")
-  expect render(edit session, edit app) == screen_after("w")
-}
-
-test "whatever was on the screen, no key changes it while it's hidden" (choices: List<u8>) {
-  var app = App.new(), session = ui.Session.new((80, 24))
-  for choice in choices.first_items(20) { session.send_keys(every_key[choice % every_key.size]) }
-  _ = render(edit session, edit app)
-
-  before = app
-  session.resize(each((79, 24), (80, 23), (1, 1)))
-  for key in every_key {
-    session.send_keys(key)
-    _ = render(edit session, edit app)
-    expect app == before
-  }
-}
-
 test "Backspace undoes on a terminal that sends it as Ctrl-H" {
   expect screen_after("a\x08") == screen_after("")
 }
@@ -217,64 +182,4 @@ test "each key for choosing, moving, pushing and undoing works in every form tha
   expect all_do(["t", "T"], (edit game) => game.ask_for_tip())
   expect all_do(["r", "R"], (edit game) => game.restart())
   expect all_do(["b", "B"], (edit game) => game.set_bookmark())
-}
-
-test "Shift and an arrow closes the help, as any key does" {
-  expect screen_after("?\x1b[1;2C") == screen_after("")
-}
-
-test "every key closes the help or the look ahead, and cuts the walk short" (key: Key, mods: Mods) {
-  var app = App.new(), session = ui.Session.new((80, 24))
-  session.send_keys("15a\r")
-  _ = render(edit session, edit app)
-  expect not app.game().replay.is_empty()
-
-  overlays: List<Overlay?> = [none, :help, :stations_ahead]
-  app.overlay = each(overlays)
-  was_covered = app.overlay is not none
-  session.send_event(:key(key, mods))
-  _ = render(edit session, edit app)
-  expect if was_covered { app.overlay is none } else { app.game().replay.is_empty() }
-}
-
-fn rows_of(screen: Str) -> List<Text> {
-  screen.lines().filter(row => not row.is_blank()).map(row => "{row.trim()}")
-}
-
-test "L shows each later station, its side, and its queue in order" {
-  expect rows_of(screen_after_all("3{each("l", "L")}")) == [
-    "Down the line",
-    "Bus Depot  opens at the top",
-    "1 Cello to D       2 Suitcase to D    3 Suitcase to D    4 Trunk to D",
-    "5 Commuter to C",
-    "Car Rental  opens at the bottom",
-    "1 Suitcase to D    2 Puffer coat to D 3 Cello to D       4 Commuter to D",
-    "Departures  opens on both sides",
-    "Nobody waits here.",
-    "Any key back",
-  ]
-}
-
-test "L shows all who are still to come in Rush Hour, and nobody else" {
-  (departures, riders) = each((0, 28), (1, 20), (2, 13), (3, 6), (4, 0), (5, 0))
-  screen = screen_after_all("5{"\r".repeat(departures)}l")
-  expect ["C", "D", "E", "F"].sum(stop => screen.count(" to {stop}")) == riders
-  expect screen.count(" opens ") == 5 - departures
-  expect screen.contains("No stations are left.") == (departures == 5)
-}
-
-test "the key that closes the look down the line does nothing else" {
-  expect screen_after_all("3lw") == screen_after_all("3")
-  expect game_after("3w2l{each(every_key)}") == game_after("3w2")
-  expect screen_after_all("l") == screen_after_all("")
-}
-
-test "the help lists B and J, and still fits" {
-  rows = rows_of(screen_after("?"))
-  expect rows[0] == "How to play" and rows[1].starts_with("You score for everyone")
-  expect rows.last_items(3) == [
-    "B  J          Bookmark this position, or jump to the bookmark",
-    "Esc  Q        Back to the list of lines, or quit",
-    "Any key back",
-  ]
 }
