@@ -1,7 +1,7 @@
 // B and J.
 import /src/game { Game }
 import /src/lines
-import ./openings { blocked_suitcase }
+import ./openings { all_six, blocked_suitcase }
 import ./player {
   airport_link, escape, first_snow, from_list, key_for_line, left, play, right, skip_walk,
   sunday_shuttle, wandering,
@@ -74,7 +74,7 @@ test "a jump is one step to undo, with the earlier steps behind it" {
 
 test "J leaves no step to undo with no bookmark, or at the bookmark" {
   expect play(sunday_shuttle, "j").game() == play(sunday_shuttle).game()
-    and not play(sunday_shuttle, "j").sees("Bookmark")
+  expect not play(sunday_shuttle, "j").sees("Bookmark")
   expect play(sunday_shuttle, "j1wbju").sees_all(["8 pushes left", "Bookmark: Alder Street, 10"])
   expect play(sunday_shuttle, "j1wbju").game().trip.car.riders.is_empty()
   expect play(sunday_shuttle, "j1wbjuj").sees_all(["Score 10 of", "7 pushes left"])
@@ -82,7 +82,7 @@ test "J leaves no step to undo with no bookmark, or at the bookmark" {
 }
 
 test "a run that's finished from a bookmark earns its stars and its best score" {
-  bookmarked = "1w1w2w1w{right}1w1w\r1wb"
+  bookmarked = "{all_six}\r1wb"
   expect play(sunday_shuttle, bookmarked).sees("Bookmark: Bank, 70")
   expect play(sunday_shuttle, "{bookmarked}r").game().trip.car.riders.is_empty()
   expect play(sunday_shuttle, "{bookmarked}rj\r\r")
@@ -107,7 +107,7 @@ test "a jump squeezes a coat back to the size that it had" {
 
   sprung = play(airport_link, "{bookmarked}0d").game().trip.car.riders[2].place
   expect (sprung.width(), sprung.depth()) == (2, 2)
-    and play(airport_link, "{bookmarked}0d").sees("2 pushes left")
+  expect play(airport_link, "{bookmarked}0d").sees("2 pushes left")
 
   trip = play(airport_link, "{bookmarked}0dj").game().trip
   expect trip.car.riders[2].place == coat and trip.pushes_left == 3
@@ -133,7 +133,7 @@ test "each line has its own bookmark, and J does nothing on the list" {
   again = "{at_list}{first_snow}j{escape}{sunday_shuttle}"
   expect play(sunday_shuttle, again).game().trip.car.riders.is_empty()
   expect play(sunday_shuttle, "{again}j").game().trip.car.riders.size == 1
-    and play(sunday_shuttle, "{again}j").sees("Score 10 of")
+  expect play(sunday_shuttle, "{again}j").sees("Score 10 of")
 }
 
 test "a jump takes a tip away, unless it changes nothing" {
@@ -153,7 +153,7 @@ test "J does nothing in the bookmarked position, even if it was reached in anoth
 test "J goes back from a position that differs only in the pushes, the queue's order or the score" {
   (bookmarked, other) = each(("w", "rw0d{right}a"), ("1w", "r4w"), ("\r", "r5w\r"))
   expect play(sunday_shuttle, "{bookmarked}b{other}j").game().trip
-    == play(sunday_shuttle, "{bookmarked}").game().trip
+    == play(sunday_shuttle, bookmarked).game().trip
 }
 
 test "after any keys, J goes to that line's last B, and U comes straight back" (choices: List<u8>) {

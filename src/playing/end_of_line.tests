@@ -49,14 +49,14 @@ test "a verdict agrees with the tally below it" (seed: u16) {
     keys.add("\r")
   }
 
-  screen = play(sunday_shuttle, keys).screen
-  is_all_carried = screen.contains("Left on a platform: 0")
-  is_none_missed = screen.contains("Missed stops: 0")
-  is_good_run = screen.contains("★ ★ ☆")
-  expect screen.contains("room for one more") == (is_good_run and not is_all_carried)
-  expect screen.contains("not everyone got off") == (is_good_run and is_all_carried)
-  expect not (screen.contains("not everyone got off") and is_none_missed)
-  expect screen.contains("Everyone carried") == (is_all_carried and is_none_missed)
+  player = play(sunday_shuttle, keys)
+  is_all_carried = player.sees("Left on a platform: 0")
+  is_none_missed = player.sees("Missed stops: 0")
+  is_good_run = player.sees("★ ★ ☆")
+  expect player.sees("room for one more") == (is_good_run and not is_all_carried)
+  expect player.sees("not everyone got off") == (is_good_run and is_all_carried)
+  expect not (player.sees("not everyone got off") and is_none_missed)
+  expect player.sees("Everyone carried") == (is_all_carried and is_none_missed)
 }
 
 test "every line can be played to three stars from the keyboard, with its queues in view" {

@@ -41,9 +41,7 @@ test "the list shows a score with tips only if it's the higher or the only one" 
   expect not play(sunday_shuttle, "{marked}{escape}").sees("of 130")
 
   riders = each(0, 1, 2)
-  list = play(
-    sunday_shuttle,
-    "{marked}{escape}{sunday_shuttle}{"1w".repeat(riders)}\r\r\r{escape}",
-  ).screen
-  expect list.contains(" {10 * riders} of 130") and list.contains("with tips") == (riders == 0)
+  own = "1w".repeat(riders) + "\r\r\r"
+  list = play(sunday_shuttle, "{marked}{escape}{sunday_shuttle}{own}{escape}")
+  expect list.sees(" {10 * riders} of 130") and list.sees("with tips") == (riders == 0)
 }

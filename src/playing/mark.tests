@@ -3,13 +3,13 @@ import ./player { escape, play, sunday_shuttle }
 
 test "undoing a restart brings back the earlier run, marked as it was" {
   expect not play(sunday_shuttle, "1wtr").sees("with tips")
-  marked = play(sunday_shuttle, "1wtru").screen
-  expect marked.contains("with tips") and marked.contains("Score 10 of")
-  expect not marked.contains("Tip:")
-    and play(sunday_shuttle, "1wtru").game().trip == play(sunday_shuttle, "1w").game().trip
+  marked = play(sunday_shuttle, "1wtru")
+  expect marked.sees("with tips") and marked.sees("Score 10 of")
+  expect not marked.sees("Tip:")
+  expect play(sunday_shuttle, "1wtru").game().trip == play(sunday_shuttle, "1w").game().trip
 
-  unmarked = play(sunday_shuttle, "1wrtu").screen
-  expect not unmarked.contains("with tips") and unmarked.contains("Score 10 of")
+  unmarked = play(sunday_shuttle, "1wrtu")
+  expect not unmarked.sees("with tips") and unmarked.sees("Score 10 of")
   expect not play(sunday_shuttle, "t\r\r\r{escape}{sunday_shuttle}").sees("with tips")
 }
 
@@ -17,8 +17,8 @@ test "a bookmark from a marked run earns no stars, even after a restart" {
   restart: List<Text> = ["r", "\r\r\r{escape}{sunday_shuttle}"]
   jumped = "{"tg".repeat(9)}b{each(restart)}j"
   expect play(sunday_shuttle, jumped).sees_all(["with tips", "Score 70 of"])
-  list = play(sunday_shuttle, "{jumped}\r\r{escape}").screen
-  expect list.contains("with tips") and not list.contains("★") and not list.contains("of 130")
+  list = play(sunday_shuttle, "{jumped}\r\r{escape}")
+  expect list.sees("with tips") and not list.sees("★") and not list.sees("of 130")
 }
 
 test "undoing a jump takes away the mark that it brought, and no other" {
@@ -31,15 +31,15 @@ test "undoing a jump takes away the mark that it brought, and no other" {
 test "undoing a jump keeps the mark of a tip that came after it" {
   expect play(sunday_shuttle, "tbr1wjtu").sees_all(["with tips", "Score 10 of"])
   expect play(sunday_shuttle, "tbr1wjtu").game().trip.car.riders.size == 1
-  list = play(sunday_shuttle, "tbr1wjtu\r\r\r{escape}").screen
-  expect list.contains("10 with tips") and not list.contains("of 130")
+  list = play(sunday_shuttle, "tbr1wjtu\r\r\r{escape}")
+  expect list.sees("10 with tips") and not list.sees("of 130")
 }
 
 test "undoing a jump takes its mark away if only another run had a tip" {
   expect not play(sunday_shuttle, "tbr1wju").sees("with tips")
   expect play(sunday_shuttle, "tbr1wju\r\r\r{escape}").sees("10 of 130")
   expect play(sunday_shuttle, "tbr1wjrtuu").sees("Score 10 of")
-    and not play(sunday_shuttle, "tbr1wjrtuu").sees("with tips")
+  expect not play(sunday_shuttle, "tbr1wjrtuu").sees("with tips")
 }
 
 test "a tip after a jump still counts once a restart has been undone" {

@@ -23,7 +23,7 @@ test "Shift and an arrow closes the help, as any key does" {
 }
 
 test "L shows each later station, its side, and its queue in order" {
-  expect play(airport_link, "{each("l", "L")}").text_rows() == [
+  expect play(airport_link, each("l", "L")).text_rows() == [
     "Down the line",
     "Bus Depot  opens at the top",
     "1 Cello to D       2 Suitcase to D    3 Suitcase to D    4 Trunk to D",

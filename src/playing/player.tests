@@ -27,8 +27,8 @@ pub const back_tab = "\x1b[Z"
 // Any key cuts the riders' walk off short, and this one has no other job.
 pub const skip_walk = "x"
 
-// Keys for a test to draw from, with the pushes twice so that the car fills. Q is left out, so that
-// none of them can end the program.
+// Some of the keys, for a test to draw from. The pushes are here twice, so that the car fills, and
+// Q is left out, so that none of these can end the program.
 pub const sample_keys: List<Text> =
   "0 1 2 5 9 a a w w d d u r t g l b j ? é \r \t {right} {left} {up} {escape}".split(' ')
     .map(key => "{key}")

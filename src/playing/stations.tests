@@ -19,9 +19,9 @@ test "the screen marks the station, the attendant's spot and the key for each ri
 }
 
 test "a rider boards at the chosen spot, and scores" {
-  screen = play(sunday_shuttle, "3{right}d").screen
-  expect screen.contains("║               ╰ C ╯║") and screen.contains("Score 10 of 130")
-  expect screen.contains("7 pushes left")
+  player = play(sunday_shuttle, "3{right}d")
+  expect player.sees("║               ╰ C ╯║") and player.sees("Score 10 of 130")
+  expect player.sees("7 pushes left")
 }
 
 test "the screen says why nobody moved" {

@@ -6,26 +6,25 @@ import ./player {
 }
 
 test "a tip says who, where and which aim" {
-  expect play(rush_hour, "t").screen
-    .contains("board 4, the trunk for F, at bottom spot 2 of 2, to the left.")
-  expect play(first_snow, "t").screen
-    .contains("board 2, the puffer coat for C, at the bottom door, to the right.")
-  expect play(sunday_shuttle, "t").screen
-    .contains("board 1, the commuter for D, at bottom spot 1 of 2, straight in.")
+  expect play(rush_hour, "t").sees("board 4, the trunk for F, at bottom spot 2 of 2, to the left.")
+  expect play(first_snow, "t")
+    .sees("board 2, the puffer coat for C, at the bottom door, to the right.")
+  expect play(sunday_shuttle, "t")
+    .sees("board 1, the commuter for D, at bottom spot 1 of 2, straight in.")
   expect play(sunday_shuttle, "{"tg".repeat(7)}t").sees("Tip: close the doors.")
 }
 
 test "a tip can be a nudge that lets someone board" {
   expect play(airport_link, "{blocked_suitcase}w").sees("nobody moves")
-  screen = play(airport_link, "{blocked_suitcase}t").screen
-  expect screen.contains("Score 40 of") and screen.contains("3 pushes left")
-  expect screen.contains("Tip: nudge the puffer coat for D, at bottom spot ")
-  expect screen.contains(" of 2, to the right.") and screen.contains("promises 60.")
+  player = play(airport_link, "{blocked_suitcase}t")
+  expect player.sees("Score 40 of") and player.sees("3 pushes left")
+  expect player.sees("Tip: nudge the puffer coat for D, at bottom spot ")
+  expect player.sees(" of 2, to the right.") and player.sees("promises 60.")
 
-  followed = play(airport_link, "{blocked_suitcase}tg").screen
-  expect followed.contains("Score 40 of") and followed.contains("2 pushes left")
-  ended = play(airport_link, blocked_suitcase + "tg".repeat(4)).screen
-  expect ended.contains("End of the line") and ended.contains("Score 60 of")
+  followed = play(airport_link, "{blocked_suitcase}tg")
+  expect followed.sees("Score 40 of") and followed.sees("2 pushes left")
+  ended = play(airport_link, blocked_suitcase + "tg".repeat(4))
+  expect ended.sees("End of the line") and ended.sees("Score 60 of")
 }
 
 test "G does just what the step's own key does" {
@@ -43,9 +42,9 @@ test "G does nothing without a tip, and T does nothing at the end of the line" {
   expect play(sunday_shuttle, "tgg").game() == play(sunday_shuttle, "tg").game()
   expect play(sunday_shuttle, "\r\r\rt").game() == play(sunday_shuttle, "\r\r\r").game()
 
-  screen = play(sunday_shuttle, "t{right}g").screen
-  expect screen.contains("8 pushes left") and screen.contains("with tips")
-  expect not screen.contains("Tip:")
+  player = play(sunday_shuttle, "t{right}g")
+  expect player.sees("8 pushes left") and player.sees("with tips")
+  expect not player.sees("Tip:")
   expect play(sunday_shuttle, "t{right}g{left}r").screen == play(sunday_shuttle).screen
 }
 
@@ -62,8 +61,8 @@ test "a tip hides neither the car, the queue, a stuck rider nor a refusal" {
   expect tipped.lines()[15..20] == plain.lines()[15..20]
   expect tipped.contains("!B!") and tipped.contains("1 rider would have no way out at Bank.")
 
-  refused = play(airport_link, "{blocked_suitcase}tw").screen
-  expect refused.contains("The crowd can't give that way") and refused.contains("promises 60.")
+  refused = play(airport_link, "{blocked_suitcase}tw")
+  expect refused.sees("The crowd can't give that way") and refused.sees("promises 60.")
   expect play(first_snow, "\r\rt").screen.lines()[14].contains("Nobody would be stuck")
 }
 
@@ -93,7 +92,7 @@ test "tips alone run every line perfectly, and earn no star" {
 test "after U, a tip promises what one did further along" {
   expect play(concert_night, "4d4dt").sees("It promises 370.")
   expect play(concert_night, "4d4dtut").sees("It promises 370.")
-    and not play(concert_night, "4d4dtut").sees("Way back")
+  expect not play(concert_night, "4d4dtut").sees("Way back")
   ended = play(concert_night, "4d4dtu{"tg".repeat(40)}").game().trip
   expect ended.is_over() and ended.score() == 370
 }

@@ -33,6 +33,6 @@ test "empty hands stay at their spot through U, or go to the nearest if its door
 test "U chooses rider 1 if hands were empty because nobody was waiting" {
   expect play(sunday_shuttle, all_six).game().choice is none
   expect play(sunday_shuttle, "{all_six}u").game().choice == 0
-    and play(sunday_shuttle, "{all_six}u").sees("Score 50 of")
+  expect play(sunday_shuttle, "{all_six}u").sees("Score 50 of")
   expect play(sunday_shuttle, "{all_six}uw").sees("Score 60 of")
 }

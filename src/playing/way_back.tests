@@ -3,11 +3,11 @@ import ./openings { all_six, blocked_suitcase }
 import ./player { airport_link, play, sunday_shuttle }
 
 test "a tip that falls short gives the way back to one that doesn't" {
-  screen = play(sunday_shuttle, "\r\rt").screen
-  expect screen.contains("Tip: board ")
-    and play(sunday_shuttle, "\r\rt").game().trip == play(sunday_shuttle, "\r\r").game().trip
-  expect screen.contains("Score 0 of") and screen.contains("5 pushes left")
-  expect screen.contains("It promises 30. Way back to a tip for all 130: 2 presses of U.")
+  player = play(sunday_shuttle, "\r\rt")
+  expect player.sees("Tip: board ")
+  expect play(sunday_shuttle, "\r\rt").game().trip == play(sunday_shuttle, "\r\r").game().trip
+  expect player.sees("Score 0 of") and player.sees("5 pushes left")
+  expect player.sees("It promises 30. Way back to a tip for all 130: 2 presses of U.")
   expect play(sunday_shuttle, "\r\rtuut").sees("It promises 130.")
   expect not play(sunday_shuttle, "\r\rtuut").sees("Way back")
   expect play(airport_link, "{blocked_suitcase}t").sees("all 280: 5 presses of U.")
@@ -35,14 +35,14 @@ test "the way back is two presses if one isn't enough" {
   expect play(sunday_shuttle, asked).sees_all(["It promises 50.", ": 2 presses of U."])
   expect play(sunday_shuttle, "{asked}ut").sees_all(["It promises 90.", ": 1 press of U."])
   expect play(sunday_shuttle, "{asked}utut").sees("It promises 130.")
-    and not play(sunday_shuttle, "{asked}utut").sees("Way back")
+  expect not play(sunday_shuttle, "{asked}utut").sees("Way back")
 }
 
 test "the way back never stops at the end of the line, where T does nothing" {
   asked = "\rbr{"tg".repeat(17)}jt"
   expect play(sunday_shuttle, "{asked}u").sees_all(["End of the line", "Score 130 of"])
   expect play(sunday_shuttle, asked).sees(": 2 presses of U.")
-    and play(sunday_shuttle, "{asked}uut").sees("It promises 130.")
+  expect play(sunday_shuttle, "{asked}uut").sees("It promises 130.")
 }
 
 test "the way back counts a jump as one press of U, even if it brought the mark" {
