@@ -1,6 +1,7 @@
 // The stars, the verdict and the tally at the end of the line.
 import random
 import /src/solutions { perfect_runs }
+import ./openings { all_six }
 import ./player { airport_link, first_snow, key_for_line, play, right, skip_walk, sunday_shuttle }
 
 test "the end of the line gives a tally, and the menu keeps the best score" {
@@ -21,6 +22,23 @@ test "riders who are jammed in at the last station are marked, and have missed t
     "5{right}a3d3{right}d1{right}a1d1a\r3a4{right}w2d\r4{right}w\r{skip_walk}",
   ).screen
   expect screen.count("!D!") == 3 and screen.contains("Missed stops: 9")
+}
+
+test "just under half of the full score earns no star, and one more rider earns one" {
+  expect play(sunday_shuttle, "{all_six}\r\r\r")
+    .sees_all(["Score 60 of", "☆ ☆ ☆", "The complaints desk would like a word."])
+  expect play(sunday_shuttle, "{all_six}\rw\r\r")
+    .sees_all(["Score 70 of", "★ ☆ ☆", "They got there. Some of them."])
+}
+
+test "a run with tips gets its verdict, but no stars are shown" {
+  player = play(sunday_shuttle, "{all_six}\rwt\r\r")
+  expect player.sees_all([
+    "Score 70 of",
+    "A run with tips earns no stars.",
+    "They got there. Some of them.",
+  ])
+  expect not player.sees("★") and not player.sees("☆")
 }
 
 test "two stars blame a missed stop if nobody was left on a platform" {

@@ -1,5 +1,7 @@
 // The list of lines, and the best scores on it.
-import ./player { escape, first_snow, from_list, play, rush_hour, skip_walk, sunday_shuttle, up }
+import ./player {
+  down, escape, first_snow, from_list, play, rush_hour, skip_walk, sunday_shuttle, up,
+}
 
 test "the menu states each size, and a line that's left is picked up again" {
   expect from_list().sees("2×2 → 1×1") and from_list().sees("2×1 rigid")
@@ -44,4 +46,16 @@ test "the list shows a score with tips only if it's the higher or the only one" 
   own = "1w".repeat(riders) + "\r\r\r"
   list = play(sunday_shuttle, "{marked}{escape}{sunday_shuttle}{own}{escape}")
   expect list.sees(" {10 * riders} of 130") and list.sees("with tips") == (riders == 0)
+}
+
+test "the down arrow describes the next line, and Space opens it" {
+  expect from_list(down).sees("The coats are out, and coats squeeze.")
+  expect from_list("{down} ").screen == play(first_snow).screen
+}
+
+test "a best score can be below zero, and a run that carries nobody beats it" {
+  var player = play(first_snow, "5w5a2a\r\r\r{escape}")
+  expect player.sees(" -10 of 170")
+  player.press("{first_snow}\r\r\r{escape}")
+  expect player.sees(" 0 of 170") and not player.sees("-10")
 }

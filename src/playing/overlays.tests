@@ -1,7 +1,18 @@
 // The help and the look down the line, which cover the screen until the next key.
 import extra/tui { Key, Mods }
 import /src/app { Overlay }
-import ./player { airport_link, from_list, play, rush_hour, sample_keys, sunday_shuttle }
+import ./player {
+  airport_link, first_snow, from_list, play, rush_hour, sample_keys, sunday_shuttle,
+}
+
+test "H opens the help on the list and in a game, and a digit only closes it" {
+  var player = from_list(each("", first_snow))
+  before = player.screen
+  player.press(each("h", "H"))
+  expect player.sees("How to play")
+  player.press("1")
+  expect player.screen == before
+}
 
 test "the help lists B and J, and still fits" {
   rows = play(sunday_shuttle, "?").text_rows()

@@ -1,5 +1,5 @@
 // Boarding, nudging and getting off, as the screen shows them.
-import ./openings { walled_in }
+import ./openings { all_six, walled_in }
 import ./player { first_snow, left, play, right, sunday_shuttle }
 
 test "the screen marks the station, the attendant's spot and the key for each rider" {
@@ -61,4 +61,16 @@ test "a rider who is freed at their stop stays aboard, and gets off at the next 
   player.press("\r")
   expect player.sees("Score 0 of")
   expect player.game().trip.car.riders.is_empty()
+}
+
+test "the screen describes the chosen rider, or empty hands" {
+  expect play(first_snow, "3").sees("Parka for Deer Park: 2×2 → 2×1, 20 points")
+  expect play(first_snow, "30").sees("Empty hands: nudge whoever stands in the doorway")
+}
+
+test "the screen says when all are aboard, and then how many got off" {
+  var player = play(sunday_shuttle, all_six)
+  expect player.sees("All aboard! Press Enter to leave for Bank.")
+  player.press("\r")
+  expect player.sees("2 got off, and nobody missed this stop.")
 }

@@ -28,3 +28,12 @@ test "whatever was on the screen, no key changes it while it's hidden" (choices:
     expect player.app == before
   }
 }
+
+test "a larger window has the same page in its middle, and is blank around it" {
+  var player = play(sunday_shuttle, "w")
+  page = player.screen.split('\n').map(row => " ".repeat(10) + row)
+  margin = List.filled(3, "")
+  player.resize((100, 30))
+  expect player.screen.split('\n').map(row => row.pad_end(100))
+    == (margin + page + margin).map(row => row.pad_end(100))
+}
