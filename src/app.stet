@@ -49,7 +49,7 @@ pub fn App.proceed(edit self) {
   entry.game.close_doors()
   if entry.game.trip.is_over() {
     score = entry.game.trip.score()
-    edit best = if entry.game.is_marked { entry.best_with_tips } else { entry.best }
+    edit best = if entry.game.is_marked() { entry.best_with_tips } else { entry.best }
     best = max(score, best else score)
   }
 }
@@ -80,9 +80,9 @@ spec fn keeps_records(before: [Entry], after: [Entry]) -> Bool {
     game = after[i].game
     has_ended = game.trip.is_over() and not entry.game.trip.is_over()
     score = game.trip.score()
-    after[i].best == record(entry.best, has_ended and not game.is_marked, score)
+    after[i].best == record(entry.best, has_ended and not game.is_marked(), score)
       and after[i].best_with_tips
-        == record(entry.best_with_tips, has_ended and game.is_marked, score)
+        == record(entry.best_with_tips, has_ended and game.is_marked(), score)
   }
 }
 

@@ -23,8 +23,12 @@ pub type Outcome =
 // If the promise is short of the full score, `way_back` undos lead to a tip that promises it all.
 pub data Tip { step: Step, promise: Int, way_back: Size? }
 
+// Whether a run is marked "with tips", and why. A tip of its own outranks a jump to a marked
+// bookmark, since only the jump can be undone.
+type Mark = unmarked | from_bookmark | from_tip
+
 // A move is a push or a departure. A mark belongs to a whole run, so no move changes it.
-type Change = move(Step) | jump(brought_mark: Bool) | restart(was_marked: Bool, had_tip: Bool)
+type Change = move(Step) | jump(brought_mark: Bool) | restart(earlier_mark: Mark)
 
 // What one undo goes back to, and what it takes back.
 data Snapshot { trip: Trip, change: Change }
@@ -42,9 +46,7 @@ pub type Game {
   pub readonly replay: List<Scene> = [],
   // The tip that's showing.
   pub readonly tip: Tip? = none,
-  // Whether this run has had a tip, or has jumped to a bookmark from a run that had.
-  pub readonly is_marked: Bool = false,
-  has_had_tip: Bool = false,
+  mark: Mark = :unmarked,
   pub readonly bookmark: Bookmark? = none,
   past: List<Snapshot> = [],
   adviser: Adviser,
@@ -70,7 +72,7 @@ pub type Game {
   claim every method except [push, close_doors, undo, restart, jump] { @trip == old @trip }
   // A tip shows only in a marked run, while its step is chosen and leads on to its promise.
   claim if @tip is some(tip) {
-    @is_marked
+    @mark is :from_tip
       and is_chosen(tip.step, @trip, @choice, @spot)
       and plan.after(@trip, tip.step) is some(next)
       and @adviser.can_reach(next, tip.promise)
@@ -83,14 +85,7 @@ pub type Game {
       and @adviser.knows_perfect_run(@past[@past.size - undos].trip)
   }
   claim every method { keeps_plans(old @adviser, @adviser) }
-  claim every method except [ask_for_tip, undo, restart, jump] { @is_marked == old @is_marked }
-  // A run that has had a tip is marked for as long as it lasts, and when an undo brings it back.
-  claim if @tip is not none { @has_had_tip }
-  claim every method except [ask_for_tip, undo, restart] { @has_had_tip == old @has_had_tip }
-  claim if @has_had_tip { @is_marked }
-  claim every snapshot in @past {
-    if snapshot.change is :restart(was_marked, true) { was_marked }
-  }
+  claim every method except [ask_for_tip, undo, restart, jump] { @mark == old @mark }
   // A bookmark lasts until the next one, and is never at the end of the line.
   claim every method except [set_bookmark] { @bookmark == old @bookmark }
   claim if @bookmark is some(saved) { not saved.trip.is_over() }
@@ -105,13 +100,15 @@ spec fn is_chosen(step: Step, trip: Trip, choice: Size?, spot: Spot) -> Bool {
 }
 
 pub fn Game.new(line: Line) -> Game {
-  claim result.trip == Trip.new(line) and result.past.is_empty() and not result.is_marked
+  claim result.trip == Trip.new(line) and result.past.is_empty() and not result.is_marked()
   claim result.bookmark is none
 
   var game = Game { trip: Trip.new(line), adviser: Adviser.new(line) }
   game.choose_near(0)
   game
 }
+
+pub fn Game.is_marked(self) -> Bool { @mark is not :unmarked }
 
 pub fn Game.chosen(self) -> Passenger? { @trip.waiting[try @choice] }
 
@@ -190,8 +187,7 @@ pub fn Game.ask_for_tip(edit self) {
   }
 
   way_back = if falls_short { @way_back() } else { none }
-  @is_marked = true
-  @has_had_tip = true
+  @mark = :from_tip
   @tip = Tip { step: advice.step, promise: advice.promise, way_back }
 }
 
@@ -201,7 +197,7 @@ fn Game.search_back(edit self) {
 
   recent = @past.last_items(searched_undos)
   for snapshot in reverse recent {
-    if snapshot.change is :restart(_, _) { break }
+    if snapshot.change is :restart(_) { break }
     if not snapshot.trip.is_over() { @adviser.search_from(snapshot.trip) }
     if @adviser.has_perfect_tip(snapshot.trip) { break }
   }
@@ -219,12 +215,12 @@ fn Game.way_back(self) -> Size? {
   claim if result is some(undos) {
     1 <= undos <= @past.size
       and @adviser.has_perfect_tip(@past[@past.size - undos].trip)
-      and every i in @past.size - undos..@past.size { @past[i].change is not :restart(_, _) }
+      and every i in @past.size - undos..@past.size { @past[i].change is not :restart(_) }
   }
 
   var tried = Set<Trip>()  // Jumps can lead through the same few positions any number of times.
   for index, snapshot in reverse @past {
-    if snapshot.change is :restart(_, _) { break }  // That was an earlier run.
+    if snapshot.change is :restart(_) { break }  // That was an earlier run.
     if not tried.add(snapshot.trip) { continue }
     if @adviser.has_perfect_tip(snapshot.trip) { return @past.size - index }
   }
@@ -323,15 +319,16 @@ pub fn Game.skip_replay(edit self) { @replay.clear() }
 
 pub fn Game.undo(edit self) {
   claim if (old @past).last() is some(last) {
-    @past + [last] == old @past
-      and @trip == last.trip
-      and (@is_marked, @has_had_tip) == match last.change {
-        :move(_) | :jump(false) => (old @is_marked, old @has_had_tip)
-        :jump(true) => (old @has_had_tip, old @has_had_tip)
-        :restart(was_marked, had_tip) => (was_marked, had_tip)
-      }
+    @past + [last] == old @past and @trip == last.trip
   } else {
     self == old self
+  }
+
+  // A jump's mark goes with it, unless this run has had a tip. An earlier run gets its own back.
+  claim @mark == match (old @past).last()?.change {
+    some(:jump(brought_mark)) if brought_mark and old @mark is not :from_tip => :unmarked
+    some(:restart(earlier_mark)) => earlier_mark
+    else => old @mark
   }
 
   // What could be promised after a move can be promised before it.
@@ -347,8 +344,8 @@ pub fn Game.undo(edit self) {
   undone = replace(edit @trip, snapshot.trip)
   match snapshot.change {
     :move(step) => @adviser.retrace(@trip, step, undone)
-    :jump(brought_mark) => if brought_mark and not @has_had_tip { @is_marked = false }
-    :restart(was_marked, had_tip) => (@is_marked, @has_had_tip) = (was_marked, had_tip)
+    :jump(brought_mark) => if brought_mark and @mark is :from_bookmark { @mark = :unmarked }
+    :restart(earlier_mark) => @mark = earlier_mark
   }
 
   @choose_again(was_anyone_waiting)
@@ -356,34 +353,36 @@ pub fn Game.undo(edit self) {
 
 // Begins an unmarked run. That can be undone too.
 pub fn Game.restart(edit self) {
-  claim @trip == Trip.new(old @trip.line) and not @is_marked
+  claim @trip == Trip.new(old @trip.line) and not @is_marked()
   claim @past
-    == if @trip == old @trip and not old @is_marked {
+    == if @trip == old @trip and not (old self).is_marked() {
       old @past
     } else {
-      old @past + [Snapshot { trip: old @trip, change: :restart(old @is_marked, old @has_had_tip) }]
+      old @past + [Snapshot { trip: old @trip, change: :restart(old @mark) }]
     }
 
   fresh = Trip.new(@trip.line)
-  if @trip != fresh or @is_marked {
-    @past.push(Snapshot {
-      trip: replace(edit @trip, fresh),
-      change: :restart(@is_marked, @has_had_tip),
-    })
+  if @trip != fresh or @is_marked() {
+    @past.push(Snapshot { trip: replace(edit @trip, fresh), change: :restart(@mark) })
   }
 
   @tip = none
-  @is_marked = false
-  @has_had_tip = false
+  @mark = :unmarked
   @choose_near(0)
 }
 
 pub fn Game.set_bookmark(edit self) {
   claim self == Game { ..old self, bookmark: @bookmark }
   claim @bookmark
-    == if @trip.is_over() { old @bookmark } else { Bookmark { trip: @trip, is_marked: @is_marked } }
+    == if @trip.is_over() {
+      old @bookmark
+    } else {
+      Bookmark { trip: @trip, is_marked: @is_marked() }
+    }
 
-  if not @trip.is_over() { @bookmark = Bookmark { trip: @trip, is_marked: @is_marked } }
+  if not @trip.is_over() {
+    @bookmark = Bookmark { trip: @trip, is_marked: @is_marked() }
+  }
 }
 
 // Goes to the bookmark, as one step to undo.
@@ -398,25 +397,29 @@ pub fn Game.jump(edit self) {
   claim if @trip == old @trip {
     self == old self
   } else {
-    @is_marked == (old @is_marked or @bookmark?.is_marked == true)
+    @is_marked() == ((old self).is_marked() or @bookmark?.is_marked == true)
       and @past
-        == old @past + [Snapshot { trip: old @trip, change: :jump(@is_marked != old @is_marked) }]
+        == old @past
+          + [Snapshot { trip: old @trip, change: :jump(@is_marked() != (old self).is_marked()) }]
   }
+
+  // A jump neither counts as a tip nor hides one.
+  claim (@mark is :from_tip) == (old @mark is :from_tip)
 
   saved = @bookmark else return
   if position.is_same(saved.trip, @trip) { return }
   was_anyone_waiting = not @trip.waiting.is_empty()
-  brought_mark = saved.is_marked and not @is_marked
+  brought_mark = saved.is_marked and not @is_marked()
   @tip = none
   @past.push(Snapshot { trip: replace(edit @trip, saved.trip), change: :jump(brought_mark) })
-  if saved.is_marked { @is_marked = true }
+  if brought_mark { @mark = :from_bookmark }
   @choose_again(was_anyone_waiting)
 }
 
 // Undo straight after a jump goes back to just where the player was.
 pub proof fn jump_is_undone(game: Game) {
   claim if jump_and_undo(game) is some(back) {
-    back.trip == game.trip and back.is_marked == game.is_marked and back.past == game.past
+    back.trip == game.trip and back.is_marked() == game.is_marked() and back.past == game.past
   }
 }
 

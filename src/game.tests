@@ -113,7 +113,7 @@ test "a tip chooses its rider and spot, marks the run, and leaves the trip alone
   game = with_tip()
   trunk = Passenger { kind: :trunk, stop: 5 }
   expect game.tip?.step == :board(trunk, Spot { side: :bottom, column: 7 }, :left)
-  expect game.choice == 3 and game.spot.column == 7 and game.is_marked
+  expect game.choice == 3 and game.spot.column == 7 and game.is_marked()
   expect game.trip == Trip.new(lines.all[4]) and game.past.is_empty()
 }
 
@@ -151,19 +151,19 @@ test "undo keeps the mark within a run, and gives an earlier run its own" {
   game.close_doors()
   game.ask_for_tip()
   game.restart()
-  expect not game.is_marked
+  expect not game.is_marked()
   for is_marked in [true, true, true, false, false] {
     game.undo()
-    expect game.is_marked == is_marked and game.tip is none
+    expect game.is_marked() == is_marked and game.tip is none
   }
 }
 
 test "a restart clears the mark even before the first move, and can be undone" {
   var game = with_tip()
   game.restart()
-  expect not game.is_marked
+  expect not game.is_marked()
   game.undo()
-  expect game.is_marked and game.past.is_empty()
+  expect game.is_marked() and game.past.is_empty()
 }
 
 type Action =

@@ -18,7 +18,7 @@ const platform_row = 15
 pub fn draw(edit frame: Frame, game: Game) {
   trip = game.trip
   frame.put(1, 0, trip.line.name, page.bold)
-  if game.is_marked {
+  if game.is_marked() {
     frame.put(3 + trip.line.name.char_count(), 0, wording.mark, page.tip)
   }
 
@@ -173,7 +173,7 @@ fn draw_result(edit frame: Frame, game: Game) {
   left_behind = trip.line.stations.sum(station => station.waiting.size) - trip.carried.size
   tally = "Carried: {trip.carried.size}    Missed stops: {trip.missed.size}    Left on a platform: {left_behind}"
   page.put_centered(edit frame, platform_row, "End of the line", page.bold)
-  if game.is_marked {
+  if game.is_marked() {
     page.put_centered(
       edit frame,
       platform_row + 2,

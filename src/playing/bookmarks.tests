@@ -161,7 +161,7 @@ test "after any keys, J goes to that line's last B, and U comes straight back" (
   for choice in choices.first_items(40) {
     keys = wandering[choice % wandering.size]
     if keys == "b" and player.app.screen is :game and not player.game().trip.is_over() {
-      bookmarked[player.app.selected] = (seen(player.game()), player.game().is_marked)
+      bookmarked[player.app.selected] = (seen(player.game()), player.game().is_marked())
     }
 
     player.press(keys)
@@ -174,9 +174,9 @@ test "after any keys, J goes to that line's last B, and U comes straight back" (
       expect seen(game) == position
       if position == seen(before) { continue }
 
-      expect game.is_marked == (before.is_marked or had_tips)
+      expect game.is_marked() == (before.is_marked() or had_tips)
       game.undo()
-      expect game.trip == before.trip and game.is_marked == before.is_marked
+      expect game.trip == before.trip and game.is_marked() == before.is_marked()
     }
   }
 }
