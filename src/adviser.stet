@@ -3,7 +3,7 @@
 // The search only proposes plans. A promise comes from playing one by the real rules.
 import ./line { Line }
 import ./plan { Step, played_out }
-import ./position { Position }
+import ./situation { Situation }
 import ./search
 import ./solutions
 import ./trip { Trip }
@@ -14,7 +14,7 @@ pub data Advice { step: Step, promise: Int }
 data ScoredPlan { steps: List<Step>, score: Int }
 
 pub type Adviser {
-  plans: Map<Position, List<List<Step>>> = Map(),
+  plans: Map<Situation, List<List<Step>>> = Map(),
   // A second search from one of these would only find the same plan.
   searched: Set<Trip> = Set(),
 }
@@ -52,7 +52,7 @@ pub fn Adviser.advise(edit self, trip: Trip) -> Advice {
 // Finds the plans that a tip there would choose from.
 pub fn Adviser.search_from(edit self, trip: Trip) {
   require not trip.is_over()
-  claim @plans_for(Position.new(trip)).has(plan.coasting(trip))
+  claim @plans_for(Situation.new(trip)).has(plan.coasting(trip))
 
   @remember(trip, plan.coasting(trip))
   if not @knows_perfect_run(trip) and @searched.add(trip) {
@@ -90,22 +90,22 @@ pub fn Adviser.has_perfect_tip(self, trip: Trip) -> Bool {
 }
 
 fn Adviser.remember(edit self, trip: Trip, steps: [Step]) {
-  claim @plans_for(Position.new(trip)).has(steps) and keeps_plans(old self, self)
+  claim @plans_for(Situation.new(trip)).has(steps) and keeps_plans(old self, self)
 
-  @plans.get_or_insert(Position.new(trip), []).push_unique(steps)
+  @plans.get_or_insert(Situation.new(trip), []).push_unique(steps)
 }
 
 fn Adviser.best_plan(self, trip: Trip) -> ScoredPlan? {
   claim if result is some(best) {
-    @plans_for(Position.new(trip)).has(best.steps) and played_out(trip, best.steps) == best.score
+    @plans_for(Situation.new(trip)).has(best.steps) and played_out(trip, best.steps) == best.score
   }
 
-  claim every steps in @plans_for(Position.new(trip)) {
+  claim every steps in @plans_for(Situation.new(trip)) {
     if played_out(trip, steps) is some(score) { result is some(best) and best.score >= score }
   }
 
   var best: ScoredPlan? = none
-  for steps in try @plans.get(Position.new(trip)) {
+  for steps in try @plans.get(Situation.new(trip)) {
     score = plan.final_score(trip, steps) else continue
     if best is some(other) and other.score >= score { continue }
     best = ScoredPlan { steps, score }
@@ -114,18 +114,20 @@ fn Adviser.best_plan(self, trip: Trip) -> ScoredPlan? {
   best
 }
 
-spec fn Adviser.plans_for(self, position: Position) -> [List<Step>] { @plans.get(position) else [] }
+spec fn Adviser.plans_for(self, situation: Situation) -> [List<Step>] {
+  @plans.get(situation) else []
+}
 
 // Some plan that's remembered ends this trip with at least that score.
 pub spec fn Adviser.can_reach(self, trip: Trip, score: Int) -> Bool {
-  any steps in @plans_for(Position.new(trip)) {
+  any steps in @plans_for(Situation.new(trip)) {
     played_out(trip, steps) is some(final) and final >= score
   }
 }
 
 pub spec fn keeps_plans(before: Adviser, after: Adviser) -> Bool {
-  every position: Position {
-    every steps in before.plans_for(position) { after.plans_for(position).has(steps) }
+  every situation: Situation {
+    every steps in before.plans_for(situation) { after.plans_for(situation).has(steps) }
   }
 }
 

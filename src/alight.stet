@@ -3,7 +3,7 @@ import ./grid { CarLength, Door, Rect }
 import ./rider { Rider, is_legal }
 import ./route { Walker, is_shut_in, is_way_out }
 
-// A car that has stopped at the station with that position on the line.
+// A car that has stopped at the station with that index on the line.
 pub data Halt { station: Size, length: CarLength, open_doors: [Door] }
 
 // The rider at `index` walks out of `crowd` along `route`.

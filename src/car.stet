@@ -124,7 +124,7 @@ pub fn Car.board(edit self, passenger: Passenger, spot: Spot, aim: Aim) {
   @riders = spring_back(crowd, @floor())
 }
 
-// The position in `riders` of whoever stands just inside that spot.
+// The index in `riders` of whoever stands just inside that spot.
 pub fn Car.rider_at(self, spot: Spot) -> Size? {
   require 0 <= spot.column < @length
   claim result == @riders.find_where(rider => stands_at(rider, spot))

@@ -38,7 +38,7 @@ pub data Bookmark { trip: Trip, is_marked: Bool }
 
 pub type Game {
   pub readonly trip: Trip,
-  // A position in the queue, or none to nudge with empty hands.
+  // An index into the queue, or none to nudge with empty hands.
   pub readonly choice: Size? = none,
   pub readonly spot: Spot = Spot { side: :bottom, column: 0 },
   pub readonly outcome: Outcome = :nothing,
@@ -117,7 +117,7 @@ pub fn Game.reach(self) -> Size {
   if @chosen() is some(passenger) { passenger.kind.width } else { 1 }
 }
 
-// Ignores a position that nobody is waiting in.
+// Ignores an index that's past the end of the queue.
 pub fn Game.choose(edit self, choice: Size?) {
   if choice is some(who) and who >= @trip.waiting.size { return }
   if choice != @choice { @tip = none }
@@ -137,7 +137,7 @@ fn Game.move_to(edit self, spot: Spot) {
   @spot = spot
 }
 
-// Chooses that position, or else the last one, or empty hands if nobody is waiting.
+// Chooses that rider, or else the last in the queue, or empty hands if nobody is waiting.
 fn Game.choose_near(edit self, who: Size) {
   @choose(if @trip.waiting.is_empty() { none } else { min(who, @trip.waiting.size - 1) })
 }

@@ -16,7 +16,7 @@ pub table Kind | width: Span | depth: Span | min_width: Span | min_depth: Span |
   trunk        | 2           | 2           | 2               | 2               | 40
 }
 
-// `stop` is a station's position on the line.
+// `stop` is a station's index on the line.
 pub data Passenger { kind: Kind, stop: Size }
 
 // A passenger who has a place on the floor.

@@ -3,7 +3,7 @@
 import ./car { Aim }
 import ./outlook { Outlook }
 import ./plan { Step }
-import ./position { Position }
+import ./situation { Situation }
 import ./rider { Passenger }
 import ./trip { Trip, miss_factor }
 
@@ -104,16 +104,16 @@ fn worth_of(score: Int, risk: outlook.Risk, waiting: [Passenger], pushes_left: S
     - 20 * risk.in_doorways
 }
 
-// Takes the steps of the most worth, until they've led to `count` different positions.
+// Takes the steps of the most worth, until they've led to `count` different situations.
 fn follow_best(branches: [Branch], take candidates: List<Candidate>, count: Size) -> List<Branch> {
   candidates.sort_by_int(candidate => -candidate.worth)
-  var best = List<Branch>(), seen = Set<Position>()
+  var best = List<Branch>(), seen = Set<Situation>()
   for candidate in candidates {
     if best.size == count { break }
 
     parent = branches[candidate.parent]
     trip = plan.after(parent.trip, candidate.step) else panic("a step that was tried is refused")
-    if seen.add(Position.new(trip)) {
+    if seen.add(Situation.new(trip)) {
       best.push(Branch { trip, steps: parent.steps + [candidate.step] })
     }
   }

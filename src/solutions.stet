@@ -5,7 +5,7 @@ import ./lines
 import ./plan { Step }
 import ./trip { Trip }
 
-// A push is written as who (a position in the queue from 1, or 0 for a nudge), where (one of the
+// A push is written as who (their number in the queue, or 0 for a nudge), where (one of the
 // spots where they fit, from 1) and the key for its aim. A slash closes the doors.
 pub const perfect_runs: List<Text> = [
   "11w 21d 31d 31a 12w 12w 02w / 11d 12a 21w 11w / 12d 11d 11a /",

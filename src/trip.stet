@@ -58,7 +58,7 @@ pub fn Trip.is_over(self) -> Bool {
   @station == @line.stations.size - 1
 }
 
-// Boards the passenger at that position in `waiting`.
+// Boards the passenger at that index in `waiting`.
 pub fn Trip.board(edit self, who: Size, spot: Spot, aim: Aim) {
   require who < @waiting.size
   claim if fails { self == old self }
