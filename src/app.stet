@@ -12,6 +12,13 @@ pub type Overlay = help | stations_ahead | quit_question
 // and `best_with_tips` is that of any marked one.
 pub data Entry { game: Game, best: Int? = none, best_with_tips: Int? = none }
 
+// The best score with tips is listed only if it's higher than the player's own, or they have none.
+pub fn Entry.listed_with_tips(self) -> Int? {
+  tipped = try @best_with_tips
+  own = @best else return tipped
+  if tipped > own { tipped } else { none }
+}
+
 pub data App {
   entries: List<Entry>,
   selected: Size = 0,

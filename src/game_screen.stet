@@ -170,7 +170,7 @@ fn draw_number(edit frame: Frame, column: Int, width: Int, number: Int, is_chose
 fn draw_result(edit frame: Frame, game: Game) {
   trip = game.trip
   stars = trip.line.stars(trip.score())
-  left_behind = trip.line.stations.sum(station => station.waiting.size) - trip.carried.size
+  left_behind = trip.left_behind()
   tally = "Carried: {trip.carried.size}    Missed stops: {trip.missed.size}    Left on a platform: {left_behind}"
   page.put_centered(edit frame, platform_row, "End of the line", page.bold)
   if game.is_marked() {

@@ -1,6 +1,6 @@
 // Draws the title, the kinds of rider, and the lines to choose from.
 import extra/tui { Frame, Style }
-import ./app { App }
+import ./app { App, Entry }
 import ./page
 import ./picture { Origin }
 import ./rider { Kind, Passenger }
@@ -8,6 +8,12 @@ import ./wording
 
 const cast_row = 4
 const list_row = 13
+
+// Each line has a bar that lights up when it's selected, and any score with tips comes after that.
+const bar_column = 14
+const bar_width = 51
+const with_tips_column = bar_column + bar_width + 1
+const name_width = 16
 
 pub fn draw(edit frame: Frame, app: App) {
   page.put_centered(edit frame, 1, "R O O M   F O R   O N E   M O R E   R I D E R", page.bold)
@@ -19,20 +25,7 @@ pub fn draw(edit frame: Frame, app: App) {
   )
   draw_cast(edit frame)
 
-  for index, entry in app.entries {
-    line = entry.game.trip.line
-    record = if entry.best is some(best) {
-      "{wording.stars(line.stars(best))} {best} of {line.full_score()}"
-    } else {
-      wording.stars(0)
-    }
-
-    text = " {index + 1}  {line.name.pad_end(16)}{line.stations.size} stations   {record}"
-    frame.put(14, list_row + index, text.pad_end(51), Style { reverse: index == app.selected })
-    if entry.best_with_tips is some(tipped) and not (entry.best is some(own) and own >= tipped) {
-      frame.put(66, list_row + index, "{tipped} {wording.mark}", page.tip)
-    }
-  }
+  for index, entry in app.entries { draw_entry(edit frame, index, entry, index == app.selected) }
 
   page.put_centered(
     edit frame,
@@ -46,6 +39,22 @@ pub fn draw(edit frame: Frame, app: App) {
     ("?", "how to play"),
     ("Q", "quit"),
   ])
+}
+
+fn draw_entry(edit frame: Frame, index: Size, entry: Entry, is_selected: Bool) {
+  line = entry.game.trip.line
+  record = if entry.best is some(best) {
+    "{wording.stars(line.stars(best))} {best} of {line.full_score()}"
+  } else {
+    wording.stars(0)
+  }
+
+  row = list_row + index
+  text = " {index + 1}  {line.name.pad_end(name_width)}{line.stations.size} stations   {record}"
+  frame.put(bar_column, row, text.pad_end(bar_width), Style { reverse: is_selected })
+  if entry.listed_with_tips() is some(score) {
+    frame.put(with_tips_column, row, "{score} {wording.mark}", page.tip)
+  }
 }
 
 fn draw_cast(edit frame: Frame) {

@@ -22,7 +22,7 @@ data Candidate { parent: Size, step: Step, worth: Int }
 data Search { outlook: Outlook, is_endgame: Bool }
 
 pub fn find_plan(trip: Trip) -> List<Step> {
-  is_endgame = trip.station == trip.line.stations.size - 2 and trip.pushes_left <= endgame_pushes
+  is_endgame = trip.is_at_last_boarding() and trip.pushes_left <= endgame_pushes
   search = Search { outlook: Outlook.new(trip.line), is_endgame }
   var branches: List<Branch> = [Branch { trip, steps: [] }]
   while not branches[0].trip.is_over() { branches = search.depart(search.push_on(branches)) }
@@ -54,7 +54,7 @@ fn Search.depart(self, branches: [Branch]) -> List<Branch> {
   })
 
   // The worth of the last departure is exact, so only the best has to be played.
-  is_last = branches[0].trip.station == branches[0].trip.line.stations.size - 2
+  is_last = branches[0].trip.is_at_last_boarding()
   follow_best(branches, candidates, if is_last { 1 } else { beam_width })
 }
 

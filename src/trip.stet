@@ -51,12 +51,21 @@ pub fn Trip.score(self) -> Int { fares(@carried) - miss_factor * fares(@missed) 
 
 fn fares(passengers: [Passenger]) -> Int { passengers.sum(passenger => passenger.kind.fare) }
 
+// How many were still on a platform when the train left it.
+pub fn Trip.left_behind(self) -> Int {
+  met = @line.stations[..@station + 1].sum(station => station.waiting.size)
+  met - @carried.size - @waiting.size
+}
+
 pub fn Trip.is_over(self) -> Bool {
   // The game's claims call this too, and let any move be refused once it's true.
   claim result == (@line.stations.get(@station + 1) is none)
 
   @station == @line.stations.size - 1
 }
+
+// Whether this is the last station where riders board, since the line ends at the next.
+pub fn Trip.is_at_last_boarding(self) -> Bool { @station == @line.stations.size - 2 }
 
 // Boards the passenger at that index in `waiting`.
 pub fn Trip.board(edit self, who: Size, spot: Spot, aim: Aim) {

@@ -48,8 +48,9 @@ test "a missed stop is foreseen, and is charged once however far the rider is ca
 
 test "someone who is left on the platform earns nothing and costs nothing" {
   var trip = shuttle([early], 1)
+  expect trip.left_behind() == 0
   _ = trip.depart()
-  expect trip.score() == 0 and trip.waiting.is_empty()
+  expect trip.score() == 0 and trip.waiting.is_empty() and trip.left_behind() == 1
 }
 
 test "boarding and nudging use up pushes, and a refusal doesn't" {
