@@ -5,10 +5,17 @@ pub const car_depth = 4
 pub const door_width = 2
 
 // A longer car wouldn't fit on an 80-column screen.
-pub type CarLength = Int where 2 <= it <= 14
+pub const max_car_length = 14
+pub type CarLength = Int where 2 <= it <= max_car_length
 
-// A line between cells. It may be two cells outside the longest car, where a rider waits to board.
-pub type Edge = Int where -2 <= it <= 16
+// A rider who waits to board may reach this many cells outside the car.
+const margin = 2
+
+// No edge is further from 0 than this, and so no `front` or `back` is either.
+pub const max_edge = max_car_length + margin
+
+// A line between cells.
+pub type Edge = Int where -margin <= it <= max_edge
 
 pub data Rect { left: Edge, top: Edge, right: Edge, bottom: Edge }
   where left < right and top < bottom

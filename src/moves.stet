@@ -1,7 +1,7 @@
 // The attendant's moves, for claims to name: where each one leaves every rider, or why it's
 // refused. None of this is built, and it's kept apart from the code in car.stet that it checks.
 import ./car { Aim, Car, Refusal, Spot }
-import ./grid { Direction, Rect, Side, car_depth, floor_of, wall_row }
+import ./grid { Direction, Rect, Side, car_depth, floor_of, max_car_length, wall_row }
 import ./push { Push, crowd_after, is_allowed, is_possible, refused_only_if_impossible }
 import ./rider { Passenger, Rider }
 import ./spring { sprung }
@@ -25,7 +25,7 @@ pub spec fn boarded(car: Car, passenger: Passenger, spot: Spot, aim: Aim) -> [Ri
 
 // Where a passenger starts: at full size, with the floor just ahead of them.
 spec fn outside(passenger: Passenger, spot: Spot) -> Rect {
-  require 0 <= spot.column <= 14
+  require 0 <= spot.column <= max_car_length
 
   (left, right) = (spot.column, spot.column + passenger.kind.width)
   match spot.side {
@@ -36,7 +36,7 @@ spec fn outside(passenger: Passenger, spot: Spot) -> Rect {
 
 // Where a passenger would be at full size, with the door just behind them.
 pub spec fn inside(passenger: Passenger, spot: Spot) -> Rect {
-  require 0 <= spot.column <= 14
+  require 0 <= spot.column <= max_car_length
 
   (left, right) = (spot.column, spot.column + passenger.kind.width)
   match spot.side {

@@ -3,7 +3,10 @@
 // A rider who is pushed slides one cell if everyone they lean on can yield, and passes the push on
 // to them. A rider who can't slide yields by squeezing, if their coat has any give left, and the
 // push ends there.
-import ./grid { Direction, Rect }
+//
+// Each recursion here goes along a chain, to a rider whose back is further ahead or further behind.
+// It has to end, since every back is within `max_edge` of 0.
+import ./grid { Direction, Rect, max_edge }
 import ./rider { Rider, are_apart, has_stated_size, is_legal }
 
 // A push of one cell on `first`, who is one of `riders`.
@@ -56,7 +59,7 @@ fn Push.moved(self, rider: Rider) -> Rider {
 }
 
 fn Push.can_slide(self, rider: Rider) -> Bool {
-  decreases 16 - rider.place.back(@direction)
+  decreases max_edge - rider.place.back(@direction)
   claim result == slides(self, rider)
 
   if rider.place.front(@direction) >= @floor.front(@direction) { return false }
@@ -70,7 +73,7 @@ fn Push.can_slide(self, rider: Rider) -> Bool {
 }
 
 fn Push.reaches(self, rider: Rider) -> Bool {
-  decreases 16 + rider.place.back(@direction)
+  decreases max_edge + rider.place.back(@direction)
   claim result == is_in_chain(self, rider)
 
   if rider == @first { return true }
@@ -89,7 +92,7 @@ pub spec fn is_allowed(push: Push) -> Bool {
 }
 
 spec fn slides(push: Push, rider: Rider) -> Bool {
-  decreases 16 - rider.place.back(push.direction)
+  decreases max_edge - rider.place.back(push.direction)
 
   rider.place.front(push.direction) < push.floor.front(push.direction)
     and every ahead in push.riders {
@@ -109,7 +112,7 @@ spec fn leans_on_nobody(push: Push) -> Bool {
 }
 
 spec fn is_in_chain(push: Push, rider: Rider) -> Bool {
-  decreases 16 + rider.place.back(push.direction)
+  decreases max_edge + rider.place.back(push.direction)
 
   // A push only travels forward.
   claim if result and rider != push.first {
@@ -183,7 +186,7 @@ pub proof fn refused_only_if_impossible(push: Push, after: [Rider], first: Size)
 
 proof fn slides_if_possible(push: Push, after: [Rider], index: Size) {
   require is_possible(push, after) and index < after.size
-  decreases 16 - push.riders[index].place.back(push.direction)
+  decreases max_edge - push.riders[index].place.back(push.direction)
   claim if gives_way(push.riders[index], after[index], push.direction, 1) {
     slides(push, push.riders[index])
   }
@@ -204,7 +207,7 @@ proof fn slides_if_possible(push: Push, after: [Rider], index: Size) {
 // A push on someone who leans on nobody reaches nobody else.
 proof fn stops_at_gap(push: Push, rider: Rider) {
   require leans_on_nobody(push) and push.riders.has(rider)
-  decreases 16 + rider.place.back(push.direction)
+  decreases max_edge + rider.place.back(push.direction)
   claim is_in_chain(push, rider) == (rider == push.first)
 
   prove every behind in push.riders {
