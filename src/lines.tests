@@ -1,34 +1,17 @@
 import random
 import ./car { Aim }
-import ./solutions { perfect_runs }
+import ./plan
+import ./solutions
 import ./trip { Trip }
 
-// Makes a push that's given as in `perfect_runs`, but with the spot counted from 0.
-fn make_push(edit run: Trip, who: Size, spot: Size, aim: Aim) {
-  spots = run.car.spots(if who == 0 { 1 } else { run.waiting[who - 1].kind.width })
-  chosen = spots[spot % spots.size]
-  if who == 0 { run.nudge(chosen, aim) } else { run.board(who - 1, chosen, aim) }
-}
-
 test "every line can be run with everyone carried and no stop missed" {
-  index = each(0..all.size)
-  var run = Trip.new(all[index])
-  for word in perfect_runs[index].words() {
-    if word == "/" {
-      _ = run.depart()
-    } else {
-      aim: Aim = match word[2] {
-        'a' => :left
-        'd' => :right
-        else => :straight
-      }
-
-      make_push(edit run, Int(word[0] - '0'), Int(word[1] - '1'), aim)
-    }
-  }
+  route = all[each(0..all.size)]
+  steps = solutions.perfect_plan(route) else panic("it has no perfect run")
+  var run = Trip.new(route)
+  for step in steps { run = plan.after(run, step) else panic("a step was refused") }
 
   expect run.is_over() and run.car.riders.is_empty()
-  expect run.score() == all[index].full_score()
+  expect run.score() == route.full_score()
 }
 
 test "stations have their letters, stops lie ahead, and doors are in the walls" {
@@ -64,16 +47,21 @@ test "careless play keeps the floor sound, and accounts for every rider and poin
   while not run.is_over() {
     for _ in 0..30 {
       who = rng.below(run.waiting.size + 1)
+      passenger = copy run.waiting.get(who)  // Past the end of the queue, it's a nudge.
+      spots = run.car.spots(passenger?.kind.width else 1)
+      (spot, aim) = (spots[rng.below(spots.size)], Aim.all[rng.below(3)])
       before = run
-      make_push(edit run, who, rng.below(8), Aim.all[rng.below(3)]) catch _ {
+      {
+        if passenger is none { run.nudge(spot, aim) } else { run.board(who, spot, aim) }
+      } catch _ {
         expect run == before
         continue
       }
 
       expect is_floor_sound(run)
-      if who > 0 {
+      if passenger is some(boarded) {
         aboard += 1
-        expected_score += before.waiting[who - 1].kind.fare
+        expected_score += boarded.kind.fare
       }
     }
 
@@ -114,7 +102,7 @@ test "each station allows its own pushes, however many were left at the one befo
   for allowance in allowances[index] {
     expect run.pushes_left == allowance
     if run.is_over() { break }
-    if does_board and run.station == 0 { make_push(edit run, 1, 0, :straight) }
+    if does_board and run.station == 0 { run.board(0, run.car.spots(1)[0], :straight) }
     _ = run.depart()
   }
 }

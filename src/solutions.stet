@@ -7,7 +7,7 @@ import ./trip { Trip }
 
 // A push is written as who (their number in the queue, or 0 for a nudge), where (one of the
 // spots where they fit, from 1) and the key for its aim. A slash closes the doors.
-pub const perfect_runs: List<Text> = [
+const perfect_runs: List<Text> = [
   "11w 21d 31d 31a 12w 12w 02w / 11d 12a 21w 11w / 12d 11d 11a /",
   "21d 21d 31d 11d 12a 11w / 11w 11d 11d 11w 11w / 21w 21a 11d 11w 11w /",
   "61a 42d 21d 32a 12d 11d 02a 01a / 41a 12a 11d 11d 11a / 11a 22w 22d 11d /",

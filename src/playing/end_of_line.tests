@@ -1,6 +1,7 @@
 // The stars, the verdict and the tally at the end of the line.
 import random
-import /src/solutions { perfect_runs }
+import /src/lines
+import /src/solutions
 import ./openings { all_six }
 import ./player { airport_link, first_snow, key_for_line, play, right, skip_walk, sunday_shuttle }
 
@@ -78,23 +79,15 @@ test "a verdict agrees with the tally below it" (seed: u16) {
 }
 
 test "every line can be played to three stars from the keyboard, with its queues in view" {
-  index = each(0..perfect_runs.size)
+  index = each(0..lines.all.size)
   var player = play(key_for_line(index))
-  for word in perfect_runs[index].words() {
+  steps = solutions.perfect_plan(lines.all[index]) else panic("it has no perfect run")
+  for step in steps {
     trip = player.game().trip
     last = trip.line.stations[trip.line.stations.size - 1]
     expect player.sees("{last.name} ↑↓")
     expect trip.waiting.sum(passenger => passenger.kind.width * 5 + 1) + 7 <= 80
-
-    if word == "/" {
-      player.press("\r")
-    } else {
-      player.press(word[..1])
-      spots = trip.car.spots(player.game().reach())
-      here = spots.find(player.game().spot) else panic("the attendant isn't at a door")
-      steps = (Int(word[1] - '1') - here).floor_mod(spots.size)
-      player.press(right.repeat(steps) + word[2..])
-    }
+    player.type_step(step)
   }
 
   expect player.sees("★ ★ ★") and player.sees("Missed stops: 0    Left on a platform: 0")

@@ -5,7 +5,9 @@
 import extra/term_ui as ui
 import extra/tui { Key, Mods }
 import /src/app { App }
+import /src/car { Aim, Spot }
 import /src/game { Game }
+import /src/plan { Step }
 import /src/view
 
 // The keys that open each line from the list.
@@ -16,6 +18,12 @@ pub const concert_night = "4"
 pub const rush_hour = "5"
 
 pub fn key_for_line(index: Size) -> Text { "{index + 1}" }
+
+table key_for_aim(aim: Aim) -> Str {
+  :left     => "a"
+  :straight => "w"
+  :right    => "d"
+}
 
 pub const up = "\x1b[A"
 pub const down = "\x1b[B"
@@ -80,6 +88,26 @@ pub fn Player.press(edit self, keys: Str) {
 pub fn Player.press_key(edit self, key: Key, mods: Mods) {
   @session.send_event(:key(key, mods))
   @render()
+}
+
+// Takes a step by hand, with no tip.
+pub fn Player.type_step(edit self, step: Step) {
+  match step {
+    :board(passenger, spot, aim) => {
+      who = @game().trip.waiting.find(passenger) else panic("nobody like that is waiting")
+      @type_push("{who + 1}", spot, aim)
+    }
+    :nudge(spot, aim) => @type_push("0", spot, aim)
+    :close_doors => @press("\r")
+  }
+}
+
+fn Player.type_push(edit self, digit: Str, spot: Spot, aim: Aim) {
+  @press(digit)
+  spots = @game().trip.car.spots(@game().reach())
+  here = spots.find(@game().spot) else panic("the attendant isn't at a door")
+  there = spots.find(spot) else panic("the step isn't at a door")
+  @press(right.repeat((there - here).floor_mod(spots.size)) + key_for_aim(aim))
 }
 
 pub fn Player.resize(edit self, window: (Int, Int)) {
