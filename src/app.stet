@@ -54,11 +54,7 @@ pub fn App.proceed(edit self) {
   }
 
   entry.game.close_doors()
-  if entry.game.trip.is_over() {
-    score = entry.game.trip.score()
-    edit best = if entry.game.is_marked() { entry.best_with_tips } else { entry.best }
-    best = max(score, best else score)
-  }
+  entry.record_if_over()
 }
 
 // Does just what the keys for the tip's step would. The tip has already chosen its rider and spot.
@@ -73,11 +69,18 @@ pub fn App.follow_tip(edit self) {
     }
   }
 
-  tip = @game().tip else return
-  match tip.step {
-    :board(_, _, aim) | :nudge(_, aim) => @game().push(aim)
-    :close_doors => @proceed()
-  }
+  edit entry = @entries[@selected]
+  tip = entry.game.tip else return
+  entry.game.take_step(tip.step)
+  entry.record_if_over()
+}
+
+// Counts the score, if the move that was just made ended the run.
+fn Entry.record_if_over(edit self) {
+  if not @game.trip.is_over() { return }
+  score = @game.trip.score()
+  edit best = if @game.is_marked() { @best_with_tips } else { @best }
+  best = max(score, best else score)
 }
 
 // A line's best scores change only as a run of it ends, and a marked run never changes the player's

@@ -69,7 +69,9 @@ pub type Game {
     }
   }
   // Choosing, asking for a tip, bookmarking and watching riders walk off move nobody, and are free.
-  claim every method except [push, close_doors, undo, restart, jump] { @trip == old @trip }
+  claim every method except [push, close_doors, take_step, undo, restart, jump] {
+    @trip == old @trip
+  }
   // A tip shows only in a marked run, while its step is chosen and leads on to its promise.
   claim if @tip is some(tip) {
     @mark is :from_tip
@@ -147,6 +149,18 @@ fn Game.choose_again(edit self, was_anyone_waiting: Bool) {
   if @choice is none and was_anyone_waiting { @choose(none) } else { @choose_near(@choice else 0) }
 }
 
+// Chooses the rider and the spot that the step needs.
+fn Game.choose_for(edit self, step: Step) {
+  require @tip is none
+  claim is_chosen(step, @trip, @choice, @spot) and identical(@adviser, old @adviser)
+
+  match step {
+    :board(passenger, spot, _) => (@choice, @spot) = (@trip.waiting.find(passenger), spot)
+    :nudge(spot, _) => (@choice, @spot) = (none, spot)
+    :close_doors => {}
+  }
+}
+
 // Goes around the queue, with empty hands before the first in it.
 pub fn Game.cycle_choice(edit self, step: Int) {
   number = if @choice is some(who) { who + 1 } else { 0 }
@@ -180,11 +194,7 @@ pub fn Game.ask_for_tip(edit self) {
   advice = @adviser.advise(@trip)
   falls_short = advice.promise < @trip.line.full_score()
   if falls_short { @search_back() }
-  match advice.step {
-    :board(passenger, spot, _) => (@choice, @spot) = (@trip.waiting.find(passenger), spot)
-    :nudge(spot, _) => (@choice, @spot) = (none, spot)
-    :close_doors => {}
-  }
+  @choose_for(advice.step)
 
   way_back = if falls_short { @way_back() } else { none }
   @mark = :from_tip
@@ -309,6 +319,16 @@ spec fn departed(trip: Trip) -> Trip {
   var next = trip
   _ = next.depart()
   next
+}
+
+// Does what the step's key does. Its rider and its spot have to be chosen already.
+pub fn Game.take_step(edit self, step: Step) {
+  claim if (old @tip)?.step == step { plan.after(old @trip, step) == @trip }
+
+  match step {
+    :board(_, _, aim) | :nudge(_, aim) => @push(aim)
+    :close_doors => @close_doors()
+  }
 }
 
 pub fn Game.advance_replay(edit self) {

@@ -183,11 +183,7 @@ type Actions = List<Action> where it.size <= 30
 fn Game.act(edit self, action: Action) {
   match action {
     :ask => @ask_for_tip()
-    :follow => match @tip?.step {
-      some(:board(_, _, aim) | :nudge(_, aim)) => @push(aim)
-      some(:close_doors) => @close_doors()
-      none => {}
-    }
+    :follow => if @tip is some(tip) { @take_step(tip.step) }
     :choose(steps) => @cycle_choice(steps)
     :move_on => @cycle_spot(1)
     :push(aim) => @push(aim)
@@ -278,14 +274,8 @@ fn rush_hour_after(count: Size) -> Game {
   var game = Game.new(lines.all[4])
   steps = solutions.perfect_plan(game.trip.line) else panic("it has no perfect run")
   for step in steps[..count] {
-    match step {
-      :board(passenger, spot, _) =>
-        (game.choice, game.spot) = (game.trip.waiting.find(passenger), spot)
-      :nudge(spot, _) => (game.choice, game.spot) = (none, spot)
-      :close_doors => {}
-    }
-
-    if step is :board(_, _, aim) | :nudge(_, aim) { game.push(aim) } else { game.close_doors() }
+    game.choose_for(step)
+    game.take_step(step)
   }
 
   game
