@@ -193,7 +193,11 @@ pub fn Game.ask_for_tip(edit self) {
 
   advice = @adviser.advise(@trip)
   falls_short = advice.promise < @trip.line.full_score()
-  if falls_short { @search_back() }
+  if falls_short {
+    @search_back()
+    @carry_plans_back()
+  }
+
   @choose_for(advice.step)
 
   way_back = if falls_short { @way_back() } else { none }
@@ -205,16 +209,23 @@ pub fn Game.ask_for_tip(edit self) {
 fn Game.search_back(edit self) {
   require @tip is none
 
-  recent = @past.last_items(searched_undos)
-  for snapshot in reverse recent {
+  for snapshot in reverse @past.last_items(searched_undos) {
     if snapshot.change is :restart(_) { break }
     if not snapshot.trip.is_over() { @adviser.search_from(snapshot.trip) }
     if @adviser.has_perfect_tip(snapshot.trip) { break }
   }
+}
 
-  // Those undos will carry plans back, and a jump can bring such a position around again.
+// Carries plans back over those undos now, as the undos themselves will when they're made.
+//
+// Without this, the way back could be far too long. A jump can lead to the same situation with a
+// lower score. A plan that's carried back to there falls short, but it may be perfect from before
+// the jump, where the search found nothing as good.
+fn Game.carry_plans_back(edit self) {
+  require @tip is none
+
   var later = @trip
-  for snapshot in reverse recent {
+  for snapshot in reverse @past.last_items(searched_undos) {
     if snapshot.change is :move(step) { @adviser.retrace(snapshot.trip, step, later) }
     later = snapshot.trip
   }

@@ -269,15 +269,18 @@ test "in any game, U and J keep the choice and the spot as far as they can" (act
   }
 }
 
+fn Game.take_steps(edit self, steps: [Step]) {
+  for step in steps {
+    @choose_for(step)
+    @take_step(step)
+  }
+}
+
 // Plays the first steps of Rush Hour's perfect run, with no tips.
 fn rush_hour_after(count: Size) -> Game {
   var game = Game.new(lines.all[4])
   steps = solutions.perfect_plan(game.trip.line) else panic("it has no perfect run")
-  for step in steps[..count] {
-    game.choose_for(step)
-    game.take_step(step)
-  }
-
+  game.take_steps(steps[..count])
   game
 }
 
@@ -298,6 +301,25 @@ test "closing the doors too early in Rush Hour costs one press of U, and not the
   game.undo()
   game.ask_for_tip()
   expect game.tip?.promise == 580
+}
+
+test "the way back counts on a plan that the undos will carry back past a jump" {
+  // The search finds the rest of the perfect run after 26 of its steps, but not after 25.
+  var game = Game.new(lines.all[4])
+  steps = solutions.perfect_plan(game.trip.line) else panic("it has no perfect run")
+
+  // Leaving out one commuter for Bourse comes to the same situation, with ten points less.
+  game.take_steps(steps[..3] + steps[4..25])
+  game.set_bookmark()
+  game.restart()
+  game.take_steps(steps[..25])
+  game.jump()
+  game.take_steps(steps[25..26])
+  game.ask_for_tip()
+  expect game.tip?.promise == 570 and game.tip?.way_back == 2
+
+  for _ in 0..2 { game.undo() }
+  expect promise_of(game) == 580
 }
 
 test "a push that gained nothing isn't tipped after it's undone" {
