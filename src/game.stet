@@ -9,6 +9,8 @@ import ./rider { Passenger, Rider }
 import ./trip { OutOfPushes, Trip }
 import ./walk_off { Scene }
 
+part game/lemmas
+
 // The way back is searched for this many undos, each of which can take as long as a tip.
 const searched_undos = 2
 
@@ -445,44 +447,4 @@ pub fn Game.jump(edit self) {
   @past.push(Snapshot { trip: replace(edit @trip, saved.trip), change: :jump(brought_mark) })
   if brought_mark { @mark = :from_bookmark }
   @choose_again(was_anyone_waiting)
-}
-
-// Undo straight after a jump goes back to just where the player was.
-pub proof fn jump_is_undone(game: Game) {
-  claim if jump_and_undo(game) is some(back) {
-    back.trip == game.trip and back.is_marked() == game.is_marked() and back.past == game.past
-  }
-}
-
-// This is for that claim alone. It returns none if the jump goes nowhere.
-fn jump_and_undo(game: Game) -> Game? {
-  var next = copy game
-  next.jump()
-  if next.trip == game.trip { return none }
-  next.undo()
-  next
-}
-
-// This is for its claim alone: after the way back's undos, a tip promises the full score.
-fn go_way_back(take game: Game) -> Game {
-  claim if (old game).tip?.way_back is not none {
-    result.tip is some(tip) and tip.promise >= result.trip.line.full_score()
-  }
-
-  undos = game.tip?.way_back else return game
-  spec start = game
-  for done in 0..undos {
-    invariant game.past == start.past[..start.past.size - done]
-    invariant if done > 0 {
-      game.trip == start.past[game.past.size].trip and game.tip is none
-    }
-
-    game.undo()
-  }
-
-  spec target = start.past[start.past.size - undos].trip
-  proof adviser.promise_is_kept(start.adviser, game.adviser, target, target.line.full_score())
-  prove game.adviser.can_reach(game.trip, target.line.full_score())
-  game.ask_for_tip()
-  game
 }
