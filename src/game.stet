@@ -1,4 +1,5 @@
 // A trip as the player works it: who is chosen, where the attendant stands, and what can be undone.
+// This file has the state and what always holds of it. The commands are in its parts, in game/.
 import ./adviser { Adviser, keeps_plans }
 import ./car { Aim, Refusal, Spot }
 import ./line { Line }
@@ -38,7 +39,12 @@ pub type Game {
   past: List<Snapshot> = [],
   adviser: Adviser,
 }
-  // Whatever changes the trip leaves one more step to undo, and no step is ever dropped.
+  // Moving: choosing, tips, bookmarking and watching riders walk off move nobody, and are free.
+  claim every method except [push, close_doors, take_step, undo, restart, jump] {
+    @trip == old @trip
+  }
+
+  // Undo: whatever changes the trip leaves one more step to undo, and no step is ever dropped.
   claim every method except [undo, restart, jump] {
     if @trip == old @trip {
       @past == old @past
@@ -49,33 +55,20 @@ pub type Game {
         and last.change is :move(_)
     }
   }
-  // Each move's step leads to the trip that came after it.
-  claim every i, snapshot in @past {
-    if snapshot.change is :move(step) {
-      plan.leads_to(snapshot.trip, step, if i + 1 < @past.size { @past[i + 1].trip } else { @trip })
-    }
-  }
-  // Choosing, asking for a tip, bookmarking and watching riders walk off move nobody, and are free.
-  claim every method except [push, close_doors, take_step, undo, restart, jump] {
-    @trip == old @trip
-  }
-  // A tip shows only in a marked run, while its step is chosen and leads on to its promise.
+  claim steps_lead_on(@past, @trip)
+
+  // Tips: one shows only while its step is chosen and all that it says is true. No plan is lost.
   claim if @tip is some(tip) {
-    @mark is :from_tip
-      and is_chosen(tip.step, @trip, @choice, @spot)
-      and plan.after(@trip, tip.step) is some(next)
-      and @adviser.can_reach(next, tip.promise)
-      and @adviser.can_reach(@trip, tip.promise)
+    is_chosen(tip.step, @trip, @choice, @spot) and can_keep_promise(tip, @trip, @adviser)
   }
-  // Its way back leads to a position where there's a tip to be had, for the full score.
-  claim if @tip?.way_back is some(undos) {
-    1 <= undos <= @past.size
-      and not @past[@past.size - undos].trip.is_over()
-      and @adviser.knows_perfect_run(@past[@past.size - undos].trip)
-  }
+  claim if @tip?.way_back is some(undos) { leads_to_perfect_tip(undos, @past, @adviser) }
   claim every method { keeps_plans(old @adviser, @adviser) }
+
+  // The mark: a tip always sets it, and no move changes it.
+  claim if @tip is not none { @mark is :from_tip }
   claim every method except [ask_for_tip, undo, restart, jump] { @mark == old @mark }
-  // A bookmark lasts until the next one, and is never at the end of the line.
+
+  // Bookmarks: one lasts until the next, and is never at the end of the line.
   claim every method except [set_bookmark] { @bookmark == old @bookmark }
   claim if @bookmark is some(saved) { not saved.trip.is_over() }
 

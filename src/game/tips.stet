@@ -79,3 +79,17 @@ fn Game.way_back(self) -> Size? {
 
   none
 }
+
+// The tip's step isn't refused, and its promise stands both here and after that step.
+spec fn can_keep_promise(tip: Tip, trip: Trip, adviser: Adviser) -> Bool {
+  plan.after(trip, tip.step) is some(next)
+    and adviser.can_reach(next, tip.promise)
+    and adviser.can_reach(trip, tip.promise)
+}
+
+// That many undos lead to a position where there's a tip to be had, for the full score.
+spec fn leads_to_perfect_tip(undos: Int, past: [Snapshot], adviser: Adviser) -> Bool {
+  1 <= undos <= past.size
+    and not past[past.size - undos].trip.is_over()
+    and adviser.knows_perfect_run(past[past.size - undos].trip)
+}

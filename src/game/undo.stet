@@ -60,3 +60,12 @@ pub fn Game.restart(edit self) {
   @mark = :unmarked
   @choose_near(0)
 }
+
+// Each move's step leads to the trip that came after it.
+spec fn steps_lead_on(past: [Snapshot], now: Trip) -> Bool {
+  every i, snapshot in past {
+    if snapshot.change is :move(step) {
+      plan.leads_to(snapshot.trip, step, if i + 1 < past.size { past[i + 1].trip } else { now })
+    }
+  }
+}
