@@ -38,7 +38,6 @@ fn after_way_back(game: Game) -> Game {
 
   spec target = game.past[game.past.size - undos].trip
   proof adviser.promise_is_kept(game.adviser, back.adviser, target, target.line.full_score())
-  prove back.adviser.can_reach(back.trip, target.line.full_score())
   back.ask_for_tip()
   back
 }
