@@ -71,7 +71,8 @@ These are the ones that neither SPEC.md nor README.md gives.
 - Any key, even Q, closes the help or the look down the line, and does nothing else. The exceptions
   are Ctrl-C, which quits, and Ctrl-Z, which closes either of those or the question before quitting,
   and suspends the program.
-- At the end of the line, L says that no stations are left.
+- Looking down the line doesn't mark the run. At the end of the line, it says that no stations are
+  left.
 - A key that's pressed while riders walk off skips the rest of that, and then does its usual job.
 - In a window that's smaller than 80×24, the game waits as it is, and of its keys only Q works.
   That quits at once, and Y doesn't answer a question that's hidden.

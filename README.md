@@ -127,9 +127,9 @@ from your own best. The list of lines shows your best score with tips only if it
 own best, or you have none.
 
 - A run is marked from its first tip, whatever you then undo or jump to within it.
-- A bookmark is marked only if the run was marked when you pressed B. Jumping to it from another
-  position marks the run, and no jump clears a mark. Undoing that jump takes away the mark that it
-  brought, unless this run has had a tip of its own.
+- A bookmark is marked if the run was marked when you pressed B, and a later tip doesn't mark it.
+  Jumping to a marked one from another position marks the run, and no jump clears a mark. Undoing
+  the jump takes away the mark that it brought, unless this run has had a tip of its own.
 - A restart begins an unmarked run. Undoing it brings back the earlier run, marked as it was.
 
 ## What's proved
